@@ -1,0 +1,94 @@
+// What a recording is made of, and what makes a frame valid.
+
+pub const ticks_per_second = 1_000_000_000
+pub const max_time = 4_000_000_000 * ticks_per_second
+
+// A time in the simulation, in nanoseconds. Times are whole numbers so that "the same birth" and
+// "exactly on an old frame" need no tolerance. The difference between any two fits in an Int.
+pub type Time = Int where -max_time <= it <= max_time
+
+// A simulation reuses the numbers of dead droplets, so it takes both fields to tell droplets apart.
+pub data Identity { number: Int, birth: Time }
+
+// The velocity is in units of length for each second of the simulation.
+pub data Droplet { identity: Identity, position: [F32; 3], velocity: [F32; 3] }
+
+pub type Kind = float | int
+
+// An extra attribute that the artist added.
+pub data Attribute { name: Text, kind: Kind }
+
+// One extra attribute's values, with a row for each droplet of a frame.
+pub type Column = floats(List<F32>) | ints(List<Int>)
+
+pub fn Column.size(self) -> Size {
+  match self {
+    :floats(values) => values.size
+    :ints(values) => values.size
+  }
+}
+
+pub fn Column.kind(self) -> Kind {
+  match self {
+    :floats(_) => :float
+    :ints(_) => :int
+  }
+}
+
+pub type Frame {
+  pub readonly time: Time,
+  pub readonly droplets: List<Droplet>,
+  pub readonly columns: List<Column>,
+}
+  claim are_born(@droplets, @time)
+  claim have_distinct_numbers(@droplets)
+  claim every column in @columns { column.size() == @droplets.size }
+
+pub spec fn are_born(droplets: [Droplet], time: Int) -> Bool {
+  every droplet in droplets { droplet.identity.birth <= time }
+}
+
+pub spec fn have_distinct_numbers(droplets: [Droplet]) -> Bool {
+  every i in 0..droplets.size {
+    every j in 0..i { droplets[i].identity.number != droplets[j].identity.number }
+  }
+}
+
+// Why some droplets can't be a frame. Each case has the droplet's number.
+pub type Flaw = unborn(Int) | repeated(Int)
+
+Flaw is Shown {
+  fn text(self) -> Text {
+    match self {
+      :unborn(number) => "droplet {number} appears before its birth"
+      :repeated(number) => "two droplets have the number {number}"
+    }
+  }
+}
+
+// Makes a frame from droplets that were read from outside.
+pub fn Frame.checked(time: Time, take droplets: List<Droplet>, take columns: List<Column>) -> Frame
+    fails Flaw {
+  require every column in columns { column.size() == droplets.size }
+
+  claim succeeds == (are_born(old droplets, time) and have_distinct_numbers(old droplets))
+  claim if succeeds {
+    result.time == time
+      and identical(result.droplets, old droplets)
+      and identical(result.columns, old columns)
+  }
+
+  var seen = Set<Int>()
+  for row, droplet in droplets {
+    invariant are_born(droplets[..row], time) and have_distinct_numbers(droplets[..row])
+    invariant every number: Int {
+      seen.has(number) == any i in 0..row { droplets[i].identity.number == number }
+    }
+
+    Identity { number, birth } = droplet.identity
+    if birth > time { fail :unborn(number) }
+    if not seen.add(number) { fail :repeated(number) }
+  }
+
+  Frame { time, droplets, columns }
+}
