@@ -1,4 +1,5 @@
 // What a recording is made of, and what makes a frame valid.
+import decimal
 
 pub const ticks_per_second = 1_000_000_000
 pub const max_time = 4_000_000_000 * ticks_per_second
@@ -6,6 +7,11 @@ pub const max_time = 4_000_000_000 * ticks_per_second
 // A time in the simulation, in nanoseconds. Times are whole numbers so that "the same birth" and
 // "exactly on an old frame" need no tolerance. The difference between any two fits in an Int.
 pub type Time = Int where -max_time <= it <= max_time
+
+// Writes a time in seconds, exactly.
+pub fn seconds_text(time: Time) -> Text { decimal.text(time, 9).without_trailing_zeros() }
+
+pub fn parse_seconds(text: Str) -> Time? { Time.of(try decimal.read(text, 9)) }
 
 // A simulation reuses the numbers of dead droplets, so it takes both fields to tell droplets apart.
 pub data Identity { number: Int, birth: Time }
@@ -15,8 +21,17 @@ pub data Droplet { identity: Identity, position: [F32; 3], velocity: [F32; 3] }
 
 pub type Kind = float | int
 
-// An extra attribute that the artist added.
-pub data Attribute { name: Text, kind: Kind }
+// A name is one printable word, so that it can go in a listing.
+pub type Name = Text
+  where not it.is_empty() and it.chars.all(c => c != ' ' and not c.is_unsafe_to_print())
+
+// An extra attribute that the artist added. One with several parts, such as a color, is stored as
+// an attribute for each part.
+pub data Attribute { name: Name, kind: Kind }
+
+pub fn have_distinct_names(attributes: [Attribute]) -> Bool {
+  Set.of(attributes.map(attribute => attribute.name)).size == attributes.size
+}
 
 // One extra attribute's values, with a row for each droplet of a frame.
 pub type Column = floats(List<F32>) | ints(List<Int>)
