@@ -16,8 +16,18 @@ pub fn parse_seconds(text: Str) -> Time? { Time.of(try decimal.read(text, 9)) }
 // A simulation reuses the numbers of dead droplets, so it takes both fields to tell droplets apart.
 pub data Identity { number: Int, birth: Time }
 
+// A 32-bit float, kept as its bits. An F32 would lose a NaN's sign and payload, and its `==` can't
+// tell 0 from -0.
+pub data Float { bits: u32 }
+
+pub fn Float.of(value: F32) -> Float { Float { bits: value.bits() } }
+
+pub fn Float.value(self) -> F32 { F32.from_bits(@bits) }
+
+pub type Vector = [Float; 3]
+
 // The velocity is in units of length for each second of the simulation.
-pub data Droplet { identity: Identity, position: [F32; 3], velocity: [F32; 3] }
+pub data Droplet { identity: Identity, position: Vector, velocity: Vector }
 
 pub type Kind = float | int
 
@@ -34,7 +44,7 @@ pub fn have_distinct_names(attributes: [Attribute]) -> Bool {
 }
 
 // One extra attribute's values, with a row for each droplet of a frame.
-pub type Column = floats(List<F32>) | ints(List<Int>)
+pub type Column = floats(List<Float>) | ints(List<Int>)
 
 pub fn Column.size(self) -> Size {
   match self {

@@ -1,5 +1,6 @@
 fn at_rest(number: Int, birth: Time) -> Droplet {
-  Droplet { identity: Identity { number, birth }, position: [0; 3], velocity: [0; 3] }
+  zero = [Float.of(0); 3]
+  Droplet { identity: Identity { number, birth }, position: zero, velocity: zero }
 }
 
 test "a frame keeps its droplets in the order that they came" {

@@ -7,7 +7,7 @@
 //
 // A droplet's line has its number, birth, position and velocity, and then its extra attributes.
 import arrays
-import ./frames { Attribute, Column, Droplet, Frame, Identity, Kind, Name, Time }
+import ./frames { Attribute, Column, Droplet, Float, Frame, Identity, Kind, Name, Time }
 
 // How many values a droplet's line has before its extra attributes.
 const fixed_values = 8
@@ -138,9 +138,10 @@ fn parse_int(word: Str, line_number: Int) -> Int {
   word.to_int() else fail not_a("64-bit whole number", word, line_number)
 }
 
-fn parse_float(word: Str, line_number: Int) -> F32 {
-  if word.to_f32() is some(value) { return value }
-  F32(word.bytes.to_inf_or_nan() else fail not_a("32-bit float", word, line_number))
+fn parse_float(word: Str, line_number: Int) -> Float {
+  if word.to_f32() is some(value) { return Float.of(value) }
+  special = word.bytes.to_inf_or_nan() else fail not_a("32-bit float", word, line_number)
+  Float.of(F32(special))
 }
 
 fn parse_time(word: Str, line_number: Int) -> Time {
@@ -181,7 +182,7 @@ pub fn frame_text(frame: Frame) -> Text {
   text
 }
 
-fn add_float(edit text: Text, value: F32) {
+fn add_float(edit text: Text, float: Float) {
   // An interpolation would drop the sign of a negative zero.
-  if value.bits() == 0x8000_0000 { text.add(" -0") } else { text.add(" {value}") }
+  if float.bits == 0x8000_0000 { text.add(" -0") } else { text.add(" {float.value()}") }
 }

@@ -38,11 +38,11 @@ test "comments, blank lines and extra spaces are skipped" {
 }
 
 test "every float but a NaN reads back with the same bits" (bits: u32) {
-  value = F32.from_bits(bits)
+  float = Float { bits }
   var text = ""
-  add_float(edit text, value)
+  add_float(edit text, float)
   parsed = parse_float(text.trim(), 1)
-  expect if value.is_nan() { parsed.is_nan() } else { parsed.bits() == bits }
+  expect if float.value().is_nan() { parsed.value().is_nan() } else { parsed == float }
 }
 
 test "every time reads back the same" (time: Time) {
