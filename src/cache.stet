@@ -99,7 +99,7 @@ fn put_int(edit bytes: List<u8>, value: Int) { bytes.put_le64(u64.wrap(value)) }
 
 fn load_int(bytes: [u8], at: Int) -> Int { Int.wrap(bytes.load_le64(at)) }
 
-fn load_time(bytes: [u8], at: Int) -> Time {
+pub fn load_time(bytes: [u8], at: Int) -> Time {
   Time.of(load_int(bytes, at)) else fail Problem.bad_time
 }
 
