@@ -117,3 +117,11 @@ pub fn Frame.checked(time: Time, take droplets: List<Droplet>, take columns: Lis
 
   Frame { time, droplets, columns }
 }
+
+// Makes a frame from droplets that are known to be valid.
+pub fn Frame.new(time: Time, take droplets: List<Droplet>, take columns: List<Column>) -> Frame {
+  proved require are_born(droplets, time) and have_distinct_numbers(droplets)
+  proved require every column in columns { column.size() == droplets.size }
+
+  Frame { time, droplets, columns }
+}
