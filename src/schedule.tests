@@ -1,0 +1,71 @@
+import ./ratio { Term }
+
+fn ratio_of(text: Str) -> Ratio { Ratio.read(text) else panic("it's a ratio") }
+
+// Returns the first 200 times at most.
+fn new_times(old_times: [Time], pace: Pace) -> List<Time> {
+  schedule = Schedule(copy old_times, pace)
+  var times = List<Time>()
+  while times.size < 200 and schedule.time_of(times.size) is some(time) { times.push(time) }
+  times
+}
+
+fn slowed(old_times: [Time], factor: Str) -> List<Time> {
+  new_times(old_times, :slowed(ratio_of(factor)))
+}
+
+fn at_rate(old_times: [Time], rate: Str) -> List<Time> {
+  new_times(old_times, :per_second(ratio_of(rate)))
+}
+
+test "slowing divides each gap, even if the gaps differ" {
+  expect slowed([-10, 0, 100], "3") == [-10, -7, -3, 0, 33, 67, 100]
+  expect slowed([0, 100, 200, 300], "2.5") == [0, 40, 80, 120, 160, 200, 240, 280]
+  expect slowed([0, 7, 9, 50], "1") == [0, 7, 9, 50]
+  expect slowed([0, 7, 9, 50], "1/2") == [0, 9]
+}
+
+test "a recording may have one frame, or none" {
+  expect slowed([5], "4") == [5] and slowed([], "4").is_empty()
+  expect at_rate([0], "24") == [0]
+    and at_rate([5], "24").is_empty()
+    and at_rate([], "24").is_empty()
+}
+
+test "a rate spaces frames evenly, whatever the old gaps" {
+  expect at_rate([-15, -14, 20], "1e8") == [-10, 0, 10, 20]
+  expect at_rate([0, 90_000_000], "24000/1001") == [0, 41_708_333, 83_416_667]
+}
+
+fn time_at_24(frame: Int) -> Time { frame.mul_div(ticks_per_second, 24, :half_even) else never }
+
+test "96 frames a second meet those that were rounded from 24" (frame: i32) {
+  old_times: List<Time> = [time_at_24(frame), time_at_24(Int(frame) + 1)]
+  times = at_rate(old_times, "96")
+  expect times.size == 5 and times[0] == old_times[0] and times[4] == old_times[1]
+}
+
+test "frames that would be under a nanosecond apart are refused" {
+  expect slowed([0, 100, 104], "4").last() == 104
+  expect slowed([0, 100, 104], "4.000000001") fails TooFine {}
+  expect at_rate([0, 2], "1e9") == [0, 1, 2]
+  expect at_rate([0, 2], "1000000001") fails TooFine {}
+}
+
+test "new times rise, and stay inside the recording" (times: Set<Time>, pace: Pace) {
+  old_times = times.keys().sorted()
+  chosen = new_times(old_times, pace) catch TooFine {} { return }
+  for i, time in chosen {
+    expect old_times[0] <= time <= old_times[old_times.size - 1]
+    expect i == 0 or chosen[i - 1] < time
+  }
+}
+
+test "the widest recording and the largest ratios don't overflow" {
+  widest: List<Time> = [-frames.max_time, frames.max_time]
+  (large, larger): (Term, Term) = (Int.max_value() - 1, Int.max_value())
+  ratio = Ratio { numerator: each(1, large), denominator: larger }
+  expect new_times(widest, :slowed(ratio)) == [-frames.max_time]
+  expect new_times(widest, :per_second(ratio)).is_sorted()
+  expect slowed(widest, "2") == [-frames.max_time, 0, frames.max_time]
+}
