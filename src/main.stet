@@ -5,16 +5,31 @@ import system
 import ./cache
 import ./cache_file
 import ./listing
+import ./ratio { Ratio }
+import ./retimer { Retimer }
+import ./schedule { Pace, Schedule }
 
 // A cache is only ever saved whole, and never over the file that it's made from.
 claim never uses files except [files.read, save_cache]
 
 // Slows or thins a recording of droplets.
 type Command =
-  | pack(listing: cli.File, output: cli.File)  // make a cache from a text listing
-  | dump(cache: cli.File)                      // print a cache as a text listing
+  | retime(cache: cli.File, output: cli.File, Retiming)  // write a cache with frames at new times
+  | pack(listing: cli.File, output: cli.File)            // make a cache from a text listing
+  | dump(cache: cli.File)                                // print a cache as a text listing
+
+data Retiming {
+  slow: Ratio?,  // make N new frames for each old one, such as 4, 2.5 or 10/3
+  fps: Ratio?,   // or make N evenly spaced frames for each simulated second
+} where slow is none or fps is none, "--slow and --fps can't be used together"
 
 Command is cli.Cli
+Retiming is cli.Cli { slow as "--slow N", fps as "--fps N" }
+
+fn Retiming.pace(self) -> Pace {
+  if @fps is some(rate) { return :per_second(rate) }
+  :slowed(@slow else Ratio { numerator: 1, denominator: 1 })
+}
 
 type OutputIsInput {}
 
@@ -28,6 +43,18 @@ fn save_cache<E>(input: Path, output: Path, fill: fn(fn([u8]) fails io.Error) fa
     fill(bytes => add(bytes))
     add(cache.encode_end())
   })
+}
+
+fn retime(input: Path, output: Path, options: Retiming) {
+  recording = cache_file.open(input)
+  old_times = recording.times()
+  var retimer = Retimer(Schedule(old_times, options.pace()))
+  save_cache(input, output, add => {
+    add(cache.encode_start(recording.attributes))
+    recording.each_frame(frame => retimer.add(frame, made => add(cache.encode_frame(made))))
+  })
+
+  Console.print("wrote {retimer.frames_made.with_noun("frame", "frames")} from {old_times.size}")
 }
 
 fn pack(input: Path, output: Path) {
@@ -55,6 +82,7 @@ fn dump(input: Path) {
 
 fn run(command: Command) {
   match command {
+    :retime(input, output, options) => retime(input.path(), output.path(), options)
     :pack(input, output) => pack(input.path(), output.path())
     :dump(input) => dump(input.path())
   }
@@ -62,7 +90,7 @@ fn run(command: Command) {
 
 fn Command.input_name(self) -> Str {
   match self {
-    :pack(input, _) | :dump(input) => input.text()
+    :retime(input, _, _) | :pack(input, _) | :dump(input) => input.text()
   }
 }
 
@@ -81,6 +109,7 @@ fn main() -> u8 {
       listing.Mistake(mistake) => report(invalid_input, "{command.input_name()}: {mistake}")
       cache_file.Damage(damage) => report(invalid_input, "{command.input_name()}: {damage}")
       OutputIsInput(_) => report(invalid_command, "the output would overwrite the input")
+      schedule.TooFine(_) => report(invalid_command, "the new frames would be under 1 ns apart")
       io.Error(error) => report(file_failure, "{error.unquoted()}")
     }
   }

@@ -27,6 +27,70 @@ fn failure(exit_code: Int, message: Str) -> CommandResult {
   CommandResult { exit_code, stderr: "splash: {message}\n" }
 }
 
+// Returns the listing of the retimed sample.
+fn retimed(options: Str) -> Text {
+  expect run_command("retime in.splash out.splash {options}").exit_code == 0
+  run_command("dump out.splash").stdout
+}
+
+test "slow motion, worked by hand" with scenarios {
+  with_sample(() => {
+    expect retimed(each("--slow 4", "--fps 4")) == """
+      attributes radius:float bounces:int
+      frame 0
+      2 -1  5 0 0  4 0 0  2 7
+      1 0  0 0 0  1 8 0  1 0
+      frame 0.25
+      2 -1  6 0 0  4 0 0  2 7
+      1 0  0.25 1.75 0  1 6 0  1.5 0
+      frame 0.5
+      2 0.5  -9 1 0  0 2 0  8 1
+      1 0  0.5 3 0  1 4 0  2 0
+      frame 0.75
+      2 0.5  -9 1.5 0  0 2 0  8 1
+      1 0  0.75 3.75 0  1 2 0  2.5 0
+      frame 1
+      1 0  1 4 0  1 0 0  3 10
+      2 0.5  -9 2 0  0 2 0  8 1
+
+      """
+  })
+}
+
+test "with no options, retime writes the same bytes" with scenarios {
+  with_sample(() => {
+    expect run_command("retime in.splash out.splash")
+      == CommandResult { stdout: "wrote 2 frames from 2\n" }
+    expect read_file_bytes("out.splash") == read_file_bytes("in.splash")
+  })
+}
+
+test "retime refuses what it can't do, and writes nothing" with scenarios {
+  with_sample(() => {
+    expect run_command("retime in.splash in.splash --slow 2")
+      == failure(2, "the output would overwrite the input")
+    expect run_command("retime in.splash out.splash --slow 2e9")
+      == failure(2, "the new frames would be under 1 ns apart")
+    for options in ["--slow 0", "--fps -1", "--slow fast", "--slow 2 --fps 2"] {
+      expect run_command("retime in.splash out.splash {options}").exit_code == 2
+    }
+
+    var damaged = read_file_bytes("in.splash") else panic("it was packed")
+    damaged[damaged.size - 30] ^= 1
+    write_file("damaged.splash", damaged)
+    expect run_command("retime damaged.splash out.splash --slow 2")
+      == failure(1, "damaged.splash: at byte 183: the block's checksum is wrong")
+    expect read_file_bytes("out.splash") is none
+  })
+}
+
+test "whatever fails, retime saves all of a cache or none of it" with scenarios {
+  with_sample(() => {
+    _ = retimed("")
+    check_all_or_nothing("retime in.splash out.splash --slow 2", reads: ["dump out.splash"])
+  })
+}
+
 test "dump undoes pack" with scenarios {
   with_sample(() => {
     expect run_command("dump in.splash") == CommandResult { stdout: sample }
