@@ -8,6 +8,7 @@ import ./listing
 import ./ratio { Ratio }
 import ./retimer { Retimer }
 import ./schedule { Pace, Schedule }
+import ./thinning { Fraction }
 
 // A cache is only ever saved whole, and never over the file that it's made from.
 claim never uses files except [files.read, save_cache]
@@ -19,12 +20,16 @@ type Command =
   | dump(cache: cli.File)                                // print a cache as a text listing
 
 data Retiming {
-  slow: Ratio?,  // make N new frames for each old one, such as 4, 2.5 or 10/3
-  fps: Ratio?,   // or make N evenly spaced frames for each simulated second
+  slow: Ratio?,        // make N new frames for each old one, such as 4, 2.5 or 10/3
+  fps: Ratio?,         // or make N evenly spaced frames for each simulated second
+  keep: Fraction = 1,  // keep this fraction of the droplets, the same ones in every frame
 } where slow is none or fps is none, "--slow and --fps can't be used together"
 
 Command is cli.Cli
-Retiming is cli.Cli { slow as "--slow N", fps as "--fps N" }
+
+Retiming is cli.Cli {
+  slow as "--slow N", fps as "--fps N", keep as "--keep FRACTION"
+}
 
 fn Retiming.pace(self) -> Pace {
   if @fps is some(rate) { return :per_second(rate) }
@@ -51,7 +56,9 @@ fn retime(input: Path, output: Path, options: Retiming) {
   var retimer = Retimer(Schedule(old_times, options.pace()))
   save_cache(input, output, add => {
     add(cache.encode_start(recording.attributes))
-    recording.each_frame(frame => retimer.add(frame, made => add(cache.encode_frame(made))))
+    recording.each_frame(frame => {
+      retimer.add(thinning.thin(frame, options.keep), made => add(cache.encode_frame(made)))
+    })
   })
 
   Console.print("wrote {retimer.frames_made.with_noun("frame", "frames")} from {old_times.size}")

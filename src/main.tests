@@ -57,6 +57,21 @@ test "slow motion, worked by hand" with scenarios {
   })
 }
 
+test "a preview keeps the same droplet in every frame" with scenarios {
+  with_sample(() => {
+    expect retimed("--slow 2 --keep 0.5") == """
+      attributes radius:float bounces:int
+      frame 0
+      1 0  0 0 0  1 8 0  1 0
+      frame 0.5
+      1 0  0.5 3 0  1 4 0  2 0
+      frame 1
+      1 0  1 4 0  1 0 0  3 10
+
+      """
+  })
+}
+
 test "with no options, retime writes the same bytes" with scenarios {
   with_sample(() => {
     expect run_command("retime in.splash out.splash")
@@ -71,7 +86,9 @@ test "retime refuses what it can't do, and writes nothing" with scenarios {
       == failure(2, "the output would overwrite the input")
     expect run_command("retime in.splash out.splash --slow 2e9")
       == failure(2, "the new frames would be under 1 ns apart")
-    for options in ["--slow 0", "--fps -1", "--slow fast", "--slow 2 --fps 2"] {
+    for options in [
+      "--slow 0", "--fps -1", "--slow fast", "--slow 2 --fps 2", "--keep 1.1", "--keep -0.1",
+    ] {
       expect run_command("retime in.splash out.splash {options}").exit_code == 2
     }
 

@@ -1,0 +1,80 @@
+// Keeps a stable fraction of the droplets.
+//
+// The choice depends on nothing but a droplet's number, so it's the same in every frame and every
+// run. Leaving the birth out keeps all of a number's droplets together. That lets the old frames be
+// thinned before they're blended: a dying droplet still gives way to its heir at the same time.
+import splitmix
+import ./frames { Column, Frame }
+
+pub type Fraction = Decimal(9) where 0 <= it <= 1, "has to be from 0 to 1"
+
+pub fn is_kept(number: Int, fraction: Fraction) -> Bool {
+  // The offset is there because mixing leaves 0 as it is, which would put it in every preview.
+  rank = splitmix.mix(u64.wrap(number) +% 0x9e37_79b9_7f4a_7c15) % 1_000_000_000
+  Int(rank) < fraction.units
+}
+
+pub proof fn lighter_previews_are_parts_of_heavier(number: Int, light: Fraction, heavy: Fraction) {
+  require light <= heavy
+
+  claim if is_kept(number, light) { is_kept(number, heavy) }
+  claim is_kept(number, 1) and not is_kept(number, 0)
+}
+
+pub fn thin(take frame: Frame, fraction: Fraction) -> Frame {
+  claim result.time == old frame.time
+  claim if fraction == 1 { identical(result, old frame) }
+
+  // It keeps every chosen droplet, and no other.
+  claim every droplet in old frame.droplets {
+    if is_kept(droplet.identity.number, fraction) { result.droplets.has(droplet) }
+  }
+
+  claim every droplet in result.droplets { is_kept(droplet.identity.number, fraction) }
+
+  // A droplet that's kept has all of its own values.
+  claim result.columns.size == old frame.columns.size
+  claim every row in 0..result.droplets.size {
+    any old_row in 0..old frame.droplets.size { is_same_row(result, row, old frame, old_row) }
+  }
+
+  if fraction == 1 { return frame }
+  rows = kept_rows(frame, fraction)
+  droplets = rows.map(row => frame.droplets[row])
+  Frame(frame.time, droplets, frame.columns.map(column => pick(column, rows)))
+}
+
+spec fn is_same_row(a: Frame, a_row: Int, b: Frame, b_row: Int) -> Bool {
+  a.droplets[a_row] == b.droplets[b_row] and every c in 0..a.columns.size {
+    match (a.columns[c], b.columns[c]) {
+      (:floats(xs), :floats(ys)) => xs[a_row] == ys[b_row]
+      (:ints(xs), :ints(ys)) => xs[a_row] == ys[b_row]
+      else => false
+    }
+  }
+}
+
+fn kept_rows(frame: Frame, fraction: Fraction) -> List<Size> {
+  var rows = List<Size>()
+  for row, droplet in frame.droplets {
+    invariant rows.strictly_sorted((a, b) => a < b)
+    invariant every kept in rows {
+      kept < row and is_kept(frame.droplets[kept].identity.number, fraction)
+    }
+
+    invariant every seen in 0..row {
+      if is_kept(frame.droplets[seen].identity.number, fraction) { rows.has(seen) }
+    }
+
+    if is_kept(droplet.identity.number, fraction) { rows.push(row) }
+  }
+
+  rows
+}
+
+fn pick(column: Column, rows: [Size]) -> Column {
+  match column {
+    :floats(values) => :floats(rows.map(row => values[row]))
+    :ints(values) => :ints(rows.map(row => values[row]))
+  }
+}
