@@ -1,7 +1,9 @@
 // These tests run the real main on a simulated machine.
+import random
 import server/scenarios {
   CommandResult, check_all_or_nothing, read_file_bytes, run_command, start_command, write_file,
 }
+import ./model { Life }
 
 // Droplet 1 is thrown upward. Droplet 2 dies, and its number is reused at 0.5 s.
 const sample = """
@@ -143,5 +145,62 @@ test "a reader that goes away ends the tool with 141" with scenarios {
     process = start_command("dump in.splash")
     process.close_output()
     expect process.wait_for_exit(1m) == 141
+  })
+}
+
+// Writes out what a simulation would record, with its frames and their droplets in a random order.
+fn shuffled_listing(lives: [Life], seed: u64) -> Text {
+  var rng = random.new(seed), text = "{model.attributes}\n"
+  var quarters = List.filled_by(model.last_quarter / 4 + 1, second => 4 * second)
+  rng.shuffle(edit quarters)
+  for quarter in quarters {
+    var lines = model.droplet_lines(lives, quarter)
+    rng.shuffle(edit lines)
+    text.add("{model.frame_line(quarter)}\n{lines.join("\n")}\n")
+  }
+
+  text
+}
+
+// Returns a listing's lines, with each frame's droplets sorted.
+fn sorted_lines(text: Str) -> List<Text> {
+  text.split_text("frame ").flat_map(part => {
+    lines = part.lines().map(line => "{line}")
+    [if part.starts_with("attributes") { lines[0] } else { "frame {lines[0]}" }]
+      + lines[1..].sorted()
+  })
+}
+
+table Slowing | option: Str  | quarters_per_frame: Int {
+  by_four     | "--slow 4"   | 1
+  by_a_third  | "--slow 4/3" | 3
+  not_at_all  | ""           | 4
+  sped_up     | "--slow 0.4" | 10
+  to_a_rate   | "--fps 2"    | 2
+}
+
+// The numbers that each fraction keeps are those in the tests of thinning.
+table Preview | option: Str   | numbers: Str {
+  whole       | ""            | "0123"
+  quarter     | "--keep 0.25" | "13"
+}
+
+test "a whole run matches the model" (
+  drawn: List<Life>,
+  seed: u64,
+  slowing: Slowing,
+  preview: Preview,
+) with scenarios {
+  lives = model.possible(drawn)
+  var expected: List<Text> = [model.attributes]
+  for quarter in 0..=model.last_quarter by slowing.quarters_per_frame {
+    expected.push(model.frame_line(quarter))
+    lines = model.droplet_lines(lives, quarter).filter(line => preview.numbers.has(line[0]))
+    expected.append(lines.sorted())
+  }
+
+  scenarios.run(main, autostart: false, files: [("in.txt", shuffled_listing(lives, seed))], () => {
+    expect run_command("pack in.txt in.splash") == CommandResult {}
+    expect sorted_lines(retimed("{slowing.option} {preview.option}")) == expected
   })
 }
