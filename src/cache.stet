@@ -16,7 +16,6 @@
 //         (i64), position (3 floats) and velocity (3 floats); and then for each attribute, a float
 //         or an i64 for each droplet
 //   DONE  nothing
-import arrays
 import crc
 import cursor
 import ./frames { Attribute, Column, Droplet, Float, Frame, Identity, Kind, Name, Time, Vector }
@@ -104,7 +103,7 @@ pub fn load_time(bytes: [u8], at: Int) -> Time {
 }
 
 fn load_vector(bytes: [u8], at: Int) -> Vector {
-  arrays.map([0, 4, 8], offset => Float { bits: bytes.load_le32(at + offset) })
+  frames.vector(axis => Float { bits: bytes.load_le32(at + 4 * axis) })
 }
 
 // Returns the payload of a whole block, if it's undamaged and has this tag.

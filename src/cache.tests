@@ -5,7 +5,7 @@ const attributes: List<Attribute> = [
   Attribute { name: "hits", kind: :int },
 ]
 
-fn vector(values: [F32; 3]) -> Vector { arrays.map(values, value => Float.of(value)) }
+fn vector(values: [F32; 3]) -> Vector { frames.vector(axis => Float.of(values[axis])) }
 
 fn sample_frame() -> Frame {
   identity = Identity { number: 7, birth: -1 }

@@ -26,6 +26,10 @@ pub fn Float.value(self) -> F32 { F32.from_bits(@bits) }
 
 pub type Vector = [Float; 3]
 
+pub fn vector<E>(on_axis: fn(Int) -> Float fails E) -> Vector {
+  [on_axis(0), on_axis(1), on_axis(2)]
+}
+
 // The velocity is in units of length for each second of the simulation.
 pub data Droplet { identity: Identity, position: Vector, velocity: Vector }
 

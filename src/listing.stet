@@ -6,7 +6,6 @@
 //   7 0.25  0 1 0  2 0 0  0.01 3
 //
 // A droplet's line has its number, birth, position and velocity, and then its extra attributes.
-import arrays
 import ./frames { Attribute, Column, Droplet, Float, Frame, Identity, Kind, Name, Time }
 
 // How many values a droplet's line has before its extra attributes.
@@ -121,8 +120,8 @@ fn Parser.add_droplet(edit self, words: [Str]) {
 
   number = parse_int(words[0], line_number)
   birth = parse_time(words[1], line_number)
-  position = arrays.map([2, 3, 4], i => parse_float(words[i], line_number))
-  velocity = arrays.map([5, 6, 7], i => parse_float(words[i], line_number))
+  position = frames.vector(axis => parse_float(words[2 + axis], line_number))
+  velocity = frames.vector(axis => parse_float(words[5 + axis], line_number))
   for i, edit column in draft.columns {
     word = words[fixed_values + i]
     match edit column {

@@ -1,5 +1,4 @@
 // Works out one droplet's values at a time between two frames.
-import arrays
 import ./frames { Droplet, Float, Time }
 
 // A time inside a gap, in seconds from each of its ends.
@@ -22,7 +21,7 @@ pub fn between(from: Droplet, to: Droplet, instant: Instant) -> Droplet {
 
   claim result.identity == from.identity
 
-  position = arrays.map([0, 1, 2], axis => {
+  position = frames.vector(axis => {
     curve = Curve {
       start: wide(from.position[axis]),
       end: wide(to.position[axis]),
@@ -33,7 +32,7 @@ pub fn between(from: Droplet, to: Droplet, instant: Instant) -> Droplet {
     finite_or(from.position[axis], curve.at(instant.progress()))
   })
 
-  velocity = arrays.map([0, 1, 2], axis => mix(from.velocity[axis], to.velocity[axis], instant))
+  velocity = frames.vector(axis => mix(from.velocity[axis], to.velocity[axis], instant))
   Droplet { identity: from.identity, position, velocity }
 }
 
@@ -41,7 +40,7 @@ pub fn between(from: Droplet, to: Droplet, instant: Instant) -> Droplet {
 pub fn coast(droplet: Droplet, duration: F64) -> Droplet {
   claim result.identity == droplet.identity and result.velocity == droplet.velocity
 
-  position = arrays.map([0, 1, 2], axis => {
+  position = frames.vector(axis => {
     start = droplet.position[axis]
     finite_or(start, wide(start) + wide(droplet.velocity[axis]) * duration)
   })
