@@ -20,9 +20,9 @@ type Command =
   | dump(cache: cli.File)                                // print a cache as a text listing
 
 data Retiming {
-  slow: Ratio?,        // make N new frames for each old one, such as 4, 2.5 or 10/3
-  fps: Ratio?,         // or make N evenly spaced frames for each simulated second
-  keep: Fraction = 1,  // keep this fraction of the droplets, the same ones in every frame
+  slow: Ratio?,     // make N new frames for each old one, such as 4, 2.5 or 10/3
+  fps: Ratio?,      // or make N evenly spaced frames for each simulated second
+  keep: Fraction?,  // keep this fraction of the droplets, the same ones in every frame
 } where slow is none or fps is none, "--slow and --fps can't be used together"
 
 Command is cli.Cli
@@ -57,7 +57,7 @@ fn retime(input: Path, output: Path, options: Retiming) {
   save_cache(input, output, add => {
     add(cache.encode_start(recording.attributes))
     recording.each_frame(frame => {
-      retimer.add(thinning.thin(frame, options.keep), made => add(cache.encode_frame(made)))
+      retimer.add(thinning.thin(frame, options.keep else 1), made => add(cache.encode_frame(made)))
     })
   })
 
