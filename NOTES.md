@@ -22,3 +22,25 @@
 6. Without thinning, no droplet goes missing between two frames that both have it, and no frame has
    the same number twice.
 7. My recording is never overwritten, and a run that fails leaves no half-written cache.
+
+## Other rules
+- New frames lie between the first old frame and the last. The last is left out if no new time falls
+  on it, and with `--fps` so is the first. A recording that spans no new time gives no frames.
+- New times are rounded to the nearest nanosecond. A pace that would put frames closer than that is
+  refused.
+- A frame on an old one keeps the old order of droplets. One in a gap has the earlier frame's order,
+  and then the droplets with new numbers.
+- A droplet that a frame lacks, though it was already born, appears right after that frame if the
+  next one has it. It displaces any other droplet with its number.
+- Along an axis on which its velocity doesn't change sign, a droplet stays between its two recorded
+  positions. A cache doesn't say where the floor is, so one that bounces or dies in a gap may still
+  pass a little way through it.
+- Where a value would come out infinite or NaN, the droplet's recorded value is held instead.
+- A NaN keeps its bits through `retime`, but a listing shows every NaN alike.
+- A preview is exactly the full result with some droplets left out. Thinning a preview again by the
+  same fraction, or a larger one, removes nothing more.
+- A cache or a listing is refused if two frames have one time, or two droplets of a frame have one
+  number. Times have to be within 4e9 seconds of 0, and a listing's times are never rounded.
+- A cache has to be a regular file, since its frames are read out of order. A listing may be a pipe.
+- An output that already exists is replaced.
+- `dump` prints as it reads, so it may print some frames before it reports a damaged one.
