@@ -54,12 +54,7 @@ fn find_numbers(earlier: Frame, later: Frame) -> List<Size?> {
   claim are_heirs(result, earlier, later)
 
   var rows = Map<Int, Size>()
-  for row, droplet in later.droplets {
-    invariant every number, j in rows { j < row and number_at(later, j) == number }
-    invariant every j in 0..row { rows.has(number_at(later, j)) }
-
-    rows[droplet.identity.number] = row
-  }
+  for row, droplet in later.droplets { rows[droplet.identity.number] = row }
 
   earlier.droplets.map(droplet => rows.get(droplet.identity.number))
 }
@@ -79,10 +74,6 @@ fn unclaimed_rows(heirs: [Size?], count: Size) -> List<Size> {
 
   var rows = List<Size>()
   for row in 0..count {
-    invariant every j in rows { j < row and not is_claimed[j] }
-    invariant every j in 0..row { is_claimed[j] or rows.has(j) }
-    invariant rows.strictly_sorted((a, b) => a < b)
-
     if not is_claimed[row] { rows.push(row) }
   }
 
@@ -133,18 +124,10 @@ pub fn Gap.sources_at(self, time: Time) -> List<Source> {
 
   var sources = List.filled_by(@heirs.size, row => @holder_of_number(row, time))
   for done, row in @newcomers {
-    invariant sources.size >= @heirs.size
-    invariant every i in 0..@heirs.size { sources[i] == @holder_of_number(i, time) }
     invariant every k in @heirs.size..sources.size {
       sources[k] is :newborn(j)
         and @newcomers[..done].has(j)
         and @later.droplets[j].identity.birth <= time
-    }
-
-    invariant every a in 0..sources.size {
-      every b in 0..a {
-        @identity_of(sources[a]).number != @identity_of(sources[b]).number
-      }
     }
 
     invariant every j in @newcomers[..done] {

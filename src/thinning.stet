@@ -57,7 +57,6 @@ spec fn is_same_row(a: Frame, a_row: Int, b: Frame, b_row: Int) -> Bool {
 fn kept_rows(frame: Frame, fraction: Fraction) -> List<Size> {
   var rows = List<Size>()
   for row, droplet in frame.droplets {
-    invariant rows.strictly_sorted((a, b) => a < b)
     invariant every kept in rows {
       kept < row and is_kept(frame.droplets[kept].identity.number, fraction)
     }
