@@ -33,7 +33,7 @@ are in seconds, with up to 9 decimal places. An extra attribute is a 32-bit `flo
 `int`, so a color takes three.
 
 ## What's proved
-These are about frames in memory, after they're read and before they're written.
+All but the last are about frames in memory, after they're read and before they're written.
 - No frame has a droplet before its birth, or the same number twice. A recorded frame is checked
   for both as it's read, and is refused only if it breaks one.
 - Each droplet of a new frame is worked out from recorded rows with its own number and birth, and
