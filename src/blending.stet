@@ -8,6 +8,10 @@ pub spec fn have_same_attributes(a: Frame, b: Frame) -> Bool {
     and every c in 0..a.columns.size { a.columns[c].kind() == b.columns[c].kind() }
 }
 
+spec fn has_droplet(frame: Frame, identity: Identity) -> Bool {
+  any droplet in frame.droplets { droplet.identity == identity }
+}
+
 // Whether a frame has this whole number, in this attribute, for this droplet.
 spec fn was_recorded(frame: Frame, attribute: Int, identity: Identity, value: Int) -> Bool {
   frame.columns.get(attribute) is some(:ints(values)) and any row in 0..frame.droplets.size {
@@ -24,17 +28,25 @@ pub fn frame_at(gap: Gap, time: Time) -> Frame {
 
   // Each droplet of the later frame is there from its birth on.
   claim every recorded in gap.later.droplets {
-    if recorded.identity.birth <= time {
-      any droplet in result.droplets { droplet.identity == recorded.identity }
-    }
+    if recorded.identity.birth <= time { has_droplet(result, recorded.identity) }
   }
 
-  // Every whole number is one that was recorded for the same droplet.
+  // Each droplet of the earlier frame lasts the whole gap, unless another is born with its number.
+  claim every recorded in gap.earlier.droplets {
+    has_droplet(result, recorded.identity) != gap.is_displaced(recorded.identity, time)
+  }
+
+  // Every whole number is the one that the earlier frame has for the same droplet. Only a droplet
+  // that isn't in that frame gets the later frame's.
   claim every attribute in 0..result.columns.size {
     if result.columns[attribute] is :ints(values) {
       every row in 0..result.droplets.size {
-        was_recorded(gap.earlier, attribute, result.droplets[row].identity, values[row])
-          or was_recorded(gap.later, attribute, result.droplets[row].identity, values[row])
+        identity = result.droplets[row].identity
+        if has_droplet(gap.earlier, identity) {
+          was_recorded(gap.earlier, attribute, identity, values[row])
+        } else {
+          was_recorded(gap.later, attribute, identity, values[row])
+        }
       }
     }
   }

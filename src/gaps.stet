@@ -100,6 +100,15 @@ pub spec fn Gap.is_one_droplet(self, source: Source) -> Bool {
   }
 }
 
+// Whether the later frame has another droplet with this one's number, born by this time.
+pub spec fn Gap.is_displaced(self, identity: Identity, time: Time) -> Bool {
+  any other in @later.droplets {
+    other.identity.number == identity.number
+      and other.identity.birth != identity.birth
+      and other.identity.birth <= time
+  }
+}
+
 // Returns the droplets that exist at a time inside the gap. They're in the earlier frame's order,
 // followed by those with new numbers.
 pub fn Gap.sources_at(self, time: Time) -> List<Source> {
@@ -120,6 +129,12 @@ pub fn Gap.sources_at(self, time: Time) -> List<Source> {
     if droplet.identity.birth <= time {
       any source in result { @identity_of(source) == droplet.identity }
     }
+  }
+
+  // Each droplet of the earlier frame is there until another is born with its number.
+  claim every droplet in @earlier.droplets {
+    (any source in result { @identity_of(source) == droplet.identity })
+      != @is_displaced(droplet.identity, time)
   }
 
   var sources = List.filled_by(@heirs.size, row => @holder_of_number(row, time))
