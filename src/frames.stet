@@ -83,6 +83,33 @@ pub spec fn have_distinct_numbers(droplets: [Droplet]) -> Bool {
   }
 }
 
+// One droplet with all of its values. It lets a claim compare droplets wherever they are in a
+// frame.
+pub spec data Row { droplet: Droplet, extras: List<Value> }
+
+pub type Value = float(Float) | int(Int)
+
+pub spec fn Row.number(self) -> Int { @droplet.identity.number }
+
+pub spec fn Frame.rows(self) -> List<Row> {
+  range_list(0, @droplets.size).map(index => @row(index))
+}
+
+pub spec fn Frame.row(self, index: Int) -> Row {
+  require 0 <= index < @droplets.size
+
+  Row { droplet: @droplets[index], extras: @columns.map(column => column.value_at(index)) }
+}
+
+pub spec fn Column.value_at(self, index: Int) -> Value {
+  require 0 <= index < @size()
+
+  match self {
+    :floats(values) => :float(values[index])
+    :ints(values) => :int(values[index])
+  }
+}
+
 // Why some droplets can't be a frame. Each case has the droplet's number.
 pub type Flaw = unborn(Int) | repeated(Int)
 

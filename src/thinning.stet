@@ -4,7 +4,7 @@
 // run. Leaving the birth out keeps all of a number's droplets together. That lets the old frames be
 // thinned before they're blended: a dying droplet still gives way to its heir at the same time.
 import splitmix
-import ./frames { Column, Frame }
+import ./frames { Column, Frame, Row }
 
 pub type Fraction = Decimal(9) where 0 <= it <= 1, "has to be from 0 to 1"
 
@@ -38,10 +38,17 @@ pub fn thin(take frame: Frame, fraction: Fraction) -> Frame {
     any old_row in 0..old frame.droplets.size { is_same_row(result, row, old frame, old_row) }
   }
 
+  // They stay in their order.
+  claim result.rows() == thinned((old frame).rows(), fraction)
+
   if fraction == 1 { return frame }
   rows = kept_rows(frame, fraction)
   droplets = rows.map(row => frame.droplets[row])
   Frame(frame.time, droplets, frame.columns.map(column => pick(column, rows)))
+}
+
+pub spec fn thinned(rows: [Row], fraction: Fraction) -> List<Row> {
+  rows.filter(row => is_kept(row.droplet.identity.number, fraction))
 }
 
 spec fn is_same_row(a: Frame, a_row: Int, b: Frame, b_row: Int) -> Bool {
@@ -55,6 +62,9 @@ spec fn is_same_row(a: Frame, a_row: Int, b: Frame, b_row: Int) -> Bool {
 }
 
 fn kept_rows(frame: Frame, fraction: Fraction) -> List<Size> {
+  claim every row in result { row < frame.droplets.size }
+  claim result.map(row => frame.row(row)) == thinned(frame.rows(), fraction)
+
   var rows = List<Size>()
   for row, droplet in frame.droplets {
     invariant every kept in rows {
@@ -64,6 +74,8 @@ fn kept_rows(frame: Frame, fraction: Fraction) -> List<Size> {
     invariant every seen in 0..row {
       if is_kept(frame.droplets[seen].identity.number, fraction) { rows.has(seen) }
     }
+
+    invariant rows.map(kept => frame.row(kept)) == thinned(frame.rows()[..row], fraction)
 
     if is_kept(droplet.identity.number, fraction) { rows.push(row) }
   }
