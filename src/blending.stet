@@ -1,7 +1,10 @@
 // Makes a new frame at a time between two recorded ones.
-import ./frames { Column, Droplet, Float, Frame, Identity, Time }
+import ./frames { Column, Droplet, Float, Frame, Identity, Row, Time }
 import ./gaps { Gap, Source }
 import ./motion { Instant }
+import ./plain
+
+part proofs/blending
 
 pub spec fn have_same_attributes(a: Frame, b: Frame) -> Bool {
   a.columns.size == b.columns.size
@@ -25,6 +28,12 @@ pub fn frame_at(gap: Gap, time: Time) -> Frame {
 
   claim result.time == time
   claim have_same_attributes(result, gap.earlier)
+  claim result.rows() == plain.rows_between(
+    gap.earlier.rows(),
+    gap.later.rows(),
+    time,
+    Instant(gap.earlier.time, time, gap.later.time),
+  )
 
   // Each droplet of the later frame is there from its birth on.
   claim every recorded in gap.later.droplets {
@@ -67,7 +76,15 @@ pub fn frame_at(gap: Gap, time: Time) -> Frame {
     column_from(gap.earlier.columns[attribute], gap.later.columns[attribute], sources, instant)
   })
 
-  Frame(time, droplets, columns)
+  frame = Frame(time, droplets, columns)
+  prove every row in 0..sources.size { frame.row(row) == row_from(gap, sources[row], instant) } by {
+    prove every c in 0..frame.columns.size {
+      frame.columns[c].value_at(row) == row_from(gap, sources[row], instant).extras[c]
+    }
+  }
+
+  proof sources_give_plain_rows(gap, sources, frame, instant)
+  frame
 }
 
 // This names the rows itself, so that it would catch a wrong one in the functions below.

@@ -91,6 +91,8 @@ pub type Value = float(Float) | int(Int)
 
 pub spec fn Row.number(self) -> Int { @droplet.identity.number }
 
+pub spec fn Row.birth(self) -> Int { @droplet.identity.birth }
+
 pub spec fn Frame.rows(self) -> List<Row> {
   range_list(0, @droplets.size).map(index => @row(index))
 }

@@ -19,7 +19,7 @@ pub type Gap {
 
 spec fn number_at(frame: Frame, row: Int) -> Int { frame.droplets[row].identity.number }
 
-spec fn has_number(frame: Frame, number: Int) -> Bool {
+pub spec fn has_number(frame: Frame, number: Int) -> Bool {
   any droplet in frame.droplets { droplet.identity.number == number }
 }
 
@@ -40,6 +40,11 @@ spec fn are_newcomers(rows: [Size], earlier: Frame, later: Frame) -> Bool {
       has_number(earlier, number_at(later, j)) or rows.has(j)
     })
     and rows.strictly_sorted((a, b) => a < b)
+    and rows == range_list(0, later.droplets.size).filter(j => is_new(j, earlier, later))
+}
+
+spec fn is_new(row: Int, earlier: Frame, later: Frame) -> Bool {
+  later.droplets.get(row) is some(droplet) and not has_number(earlier, droplet.identity.number)
 }
 
 pub fn Gap.new(earlier: Frame, later: Frame) -> Gap {
@@ -64,6 +69,7 @@ fn unclaimed_rows(heirs: [Size?], count: Size) -> List<Size> {
   claim every row in result { row < count and not heirs.has(row) }
   claim every row in 0..count { heirs.has(row) or result.has(row) }
   claim result.strictly_sorted((a, b) => a < b)
+  claim result == range_list(0, count).filter(row => not heirs.has(row))
 
   var is_claimed = List.filled(count, false)
   for done, heir in heirs {
@@ -109,11 +115,46 @@ pub spec fn Gap.is_displaced(self, identity: Identity, time: Time) -> Bool {
   }
 }
 
+// Whether a source is the droplet that has an earlier row's number at this time.
+pub spec fn Gap.is_holder(self, source: Source, row: Int, time: Time) -> Bool {
+  require 0 <= row < @earlier.droplets.size
+
+  @is_one_droplet(source) and match source {
+    :both(i, _) => i == row
+    :dying(i) => i == row and not @is_displaced(@identity_of(source), time)
+    :newborn(j) => number_at(@later, j) == number_at(@earlier, row) and is_born(@later, j, time)
+  }
+}
+
+spec fn is_born(frame: Frame, row: Int, time: Time) -> Bool {
+  frame.droplets.get(row) is some(droplet) and droplet.identity.birth <= time
+}
+
+// Those of the first `count` later rows that have new numbers, and are born by this time.
+pub spec fn Gap.arrivals(self, count: Int, time: Time) -> List<Int> {
+  claim every row in result { 0 <= row < @later.droplets.size }
+
+  range_list(0, count)
+    .filter(j => is_new(j, @earlier, @later))
+    .filter(j => is_born(@later, j, time))
+}
+
+pub spec fn Gap.are_in_order(self, sources: [Source], time: Time) -> Bool {
+  count = @earlier.droplets.size
+  arrivals = @arrivals(@later.droplets.size, time)
+  sources.size == count + arrivals.size
+    and (every row in 0..count { @is_holder(sources[row], row, time) })
+    and every row in count..sources.size {
+      sources[row] is :newborn(j) and j == arrivals[row - count]
+    }
+}
+
 // Returns the droplets that exist at a time inside the gap. They're in the earlier frame's order,
 // followed by those with new numbers.
 pub fn Gap.sources_at(self, time: Time) -> List<Source> {
   require @earlier.time < time < @later.time
 
+  claim @are_in_order(result, time)
   claim every source in result {
     @is_one_droplet(source) and @identity_of(source).birth <= time
   }
@@ -149,9 +190,23 @@ pub fn Gap.sources_at(self, time: Time) -> List<Source> {
       if @later.droplets[j].identity.birth <= time { sources.has(:newborn(j)) }
     }
 
+    spec arrived = @newcomers[..done].filter(j => is_born(@later, j, time))
+
+    invariant sources.size == @heirs.size + arrived.size
+    invariant every k in @heirs.size..sources.size {
+      sources[k] == :newborn(arrived[k - @heirs.size])
+    }
+
     if @later.droplets[row].identity.birth <= time { sources.push(:newborn(row)) }
   }
 
+  prove every row, heir in @heirs {
+    if heir is some(j) and is_born(@later, j, time) {
+      @identity_of(sources[row]) == @later.droplets[j].identity
+    }
+  }
+
+  prove every j in 0..@later.droplets.size { @heirs.has(j) or @newcomers.has(j) }
   sources
 }
 
@@ -160,6 +215,7 @@ fn Gap.holder_of_number(self, row: Size, time: Time) -> Source {
   require row < @heirs.size
 
   claim @is_one_droplet(result) and @identity_of(result).number == number_at(@earlier, row)
+  claim @is_holder(result, row, time)
 
   heir = @heirs[row] else return :dying(row)
   birth = @later.droplets[heir].identity.birth
