@@ -5,8 +5,15 @@ import ./motion { Instant }
 
 // Each number of the earlier frame keeps its place, and those that are new come after them.
 pub spec fn rows_between(earlier: [Row], later: [Row], time: Time, instant: Instant) -> List<Row> {
+  holders(earlier, later, time, instant) + traced_back(newcomers(earlier, later, time), instant)
+}
+
+pub spec fn holders(earlier: [Row], later: [Row], time: Time, instant: Instant) -> List<Row> {
   earlier.map(row => carried_on(row, with_number(later, row.number()), time, instant))
-    + newcomers(earlier, later, time).map(row => coasted(row, -instant.until_later))
+}
+
+pub spec fn traced_back(rows: [Row], instant: Instant) -> List<Row> {
+  rows.map(row => coasted(row, -instant.until_later))
 }
 
 pub spec fn with_number(rows: [Row], number: Int) -> Row? {
@@ -25,6 +32,8 @@ pub spec fn newcomers(earlier: [Row], later: [Row], time: Time) -> List<Row> {
 
 // What becomes of an earlier row, given the later one that has its number.
 pub spec fn carried_on(from: Row, heir: Row?, time: Time, instant: Instant) -> Row {
+  claim if heir is not some(to) or to.number() == from.number() { result.number() == from.number() }
+
   match heir {
     some(to) if to.droplet.identity == from.droplet.identity => blended(from, to, instant)
     some(to) if to.birth() <= time => coasted(to, -instant.until_later)

@@ -2,7 +2,7 @@
 //
 // The choice depends on nothing but a droplet's number, so it's the same in every frame and every
 // run. Leaving the birth out keeps all of a number's droplets together. That lets the old frames be
-// thinned before they're blended: a dying droplet still gives way to its heir at the same time.
+// thinned before they're blended, as previews.stet proves.
 import splitmix
 import ./frames { Column, Frame, Row }
 

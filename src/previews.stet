@@ -1,0 +1,98 @@
+// `retime` thins the old frames and then blends them, which is quicker than the other way round.
+// This proves that it makes no difference. None of it runs.
+import ./blending
+import ./frames { Frame, Row, Time }
+import ./gaps { Gap }
+import ./motion { Instant }
+import ./plain
+import ./thinning { Fraction, is_kept, thin, thinned }
+
+// Inside a gap, a preview has just the full frame's chosen droplets, in the same order and with the
+// same values.
+pub proof fn is_part_of_the_full_frame(
+  earlier: Frame,
+  later: Frame,
+  time: Time,
+  fraction: Fraction,
+) {
+  require earlier.time < time < later.time and blending.have_same_attributes(earlier, later)
+
+  claim if frame_between(earlier, later, time) returns full {
+    if frame_between(thin(earlier, fraction), thin(later, fraction), time) returns preview {
+      preview.rows() == thinned(full.rows(), fraction)
+    }
+  }
+
+  either_order(
+    earlier.rows(),
+    later.rows(),
+    time,
+    Instant(earlier.time, time, later.time),
+    fraction,
+  )
+}
+
+fn frame_between(earlier: Frame, later: Frame, time: Time) -> Frame {
+  require earlier.time < time < later.time and earlier.columns.size == later.columns.size
+
+  blending.frame_at(Gap(earlier, later), time)
+}
+
+proof fn either_order(
+  earlier: [Row],
+  later: [Row],
+  time: Time,
+  instant: Instant,
+  fraction: Fraction,
+) {
+  claim plain.rows_between(thinned(earlier, fraction), thinned(later, fraction), time, instant)
+    == thinned(plain.rows_between(earlier, later, time, instant), fraction)
+
+  old_numbers(earlier, later, time, instant, fraction)
+  new_numbers(earlier, later, time, instant, fraction)
+}
+
+// This is why the choice mustn't depend on the birth: a kept droplet's heir has to be kept too.
+proof fn kept_number_is_found(rows: [Row], number: Int, fraction: Fraction) {
+  require Int.min_value() <= number <= Int.max_value() and is_kept(number, fraction)
+
+  claim plain.with_number(thinned(rows, fraction), number) == plain.with_number(rows, number)
+
+  if not rows.is_empty() {
+    kept_number_is_found(rows[..rows.size - 1], number, fraction)
+  }
+}
+
+proof fn old_numbers(
+  earlier: [Row],
+  later: [Row],
+  time: Time,
+  instant: Instant,
+  fraction: Fraction,
+) {
+  claim plain.holders(thinned(earlier, fraction), thinned(later, fraction), time, instant)
+    == thinned(plain.holders(earlier, later, time, instant), fraction)
+
+  if earlier.last() is some(last) {
+    old_numbers(earlier[..earlier.size - 1], later, time, instant, fraction)
+    if is_kept(last.number(), fraction) { kept_number_is_found(later, last.number(), fraction) }
+  }
+}
+
+proof fn new_numbers(
+  earlier: [Row],
+  later: [Row],
+  time: Time,
+  instant: Instant,
+  fraction: Fraction,
+) {
+  claim plain.traced_back(
+    plain.newcomers(thinned(earlier, fraction), thinned(later, fraction), time),
+    instant,
+  ) == thinned(plain.traced_back(plain.newcomers(earlier, later, time), instant), fraction)
+
+  if later.last() is some(last) {
+    new_numbers(earlier, later[..later.size - 1], time, instant, fraction)
+    if is_kept(last.number(), fraction) { kept_number_is_found(earlier, last.number(), fraction) }
+  }
+}
