@@ -3,6 +3,8 @@
 import ./frames { Time, ticks_per_second }
 import ./ratio { Ratio }
 
+part proofs/schedule
+
 pub type Pace =
   | slowed(Ratio)      // this many new frames for each old one
   | per_second(Ratio)  // this many new frames for each second of the simulation
@@ -11,9 +13,26 @@ pub type Pace =
 pub type TooFine {}
 
 pub type Schedule { old_times: List<Time>, pace: Pace }
+  claim can_divide(@old_times, @pace)
+
+spec fn can_divide(old_times: [Time], pace: Pace) -> Bool {
+  match pace {
+    :slowed(factor) => every i in 1..old_times.size {
+      is_divisible(old_times[i] - old_times[i - 1], factor)
+    }
+    :per_second(rate) => is_divisible(ticks_per_second, rate)
+  }
+}
+
+spec fn is_divisible(ticks: Int, parts: Ratio) -> Bool {
+  ticks * parts.denominator >= parts.numerator
+}
 
 pub fn Schedule.new(take old_times: List<Time>, pace: Pace) -> Schedule fails TooFine {
   require every i in 1..old_times.size { old_times[i - 1] < old_times[i] }
+
+  claim succeeds == can_divide(old old_times, pace)
+  claim if succeeds { result.old_times == old old_times and result.pace == pace }
 
   // A slowed recording divides each of its gaps, and a rate divides each second.
   match pace {
@@ -32,13 +51,102 @@ fn check_division(ticks: Int, parts: Ratio) {
 
 // Returns the time of a new frame, or none if it would come after the last old one.
 pub fn Schedule.time_of(self, index: Size) -> Time? {
+  claim result == @due_time(index)
+
   match @pace {
     :slowed(factor) => slowed_time(@old_times, factor, index)
     :per_second(rate) => time_at_rate(try @old_times.first(), try @old_times.last(), rate, index)
   }
 }
 
+// A new frame's exact time, rounded to the nearest nanosecond.
+pub spec fn Schedule.due_time(self, index: Int) -> Int? {
+  opaque
+
+  match @pace {
+    :slowed(factor) => {
+      position = index * factor.denominator
+      if not is_inside(@old_times, factor, position) { return none }
+      nearest(scaled_time(@old_times, factor, position), factor.numerator)
+    }
+    :per_second(rate) => {
+      time = rate_time(rate, first_frame_from(try @old_times.first(), rate) + index)
+      if time <= try @old_times.last() { time } else { none }
+    }
+  }
+}
+
+// Each new frame comes after the one before it, and once a schedule has ended it has no more.
+pub proof fn times_rise(schedule: Schedule, index: Int) {
+  require index >= 0
+
+  claim if schedule.due_time(index + 1) is some(later) {
+    schedule.due_time(index) is some(earlier) and earlier < later
+  }
+
+  match schedule.pace {
+    :slowed(factor) => if is_inside(schedule.old_times, factor, (index + 1) * factor.denominator) {
+      slowed_times_rise(schedule.old_times, factor, index)
+    }
+    :per_second(rate) => if schedule.old_times.first() is some(first) {
+      rate_times_rise(rate, first_frame_from(first, rate) + index)
+    }
+  }
+}
+
+// No new frame is before the first old one, or after the last.
+pub proof fn times_are_inside(schedule: Schedule, index: Int) {
+  require index >= 0
+
+  claim if schedule.due_time(index) is some(time) {
+    schedule.old_times.first() is some(first)
+      and schedule.old_times.last() is some(last)
+      and first <= time <= last
+  }
+
+  if index > 0 {
+    times_are_inside(schedule, index - 1)
+    times_rise(schedule, index - 1)
+  }
+
+  if schedule.pace is :slowed(factor)
+      and is_inside(schedule.old_times, factor, index * factor.denominator) {
+    is_not_past_the_end(schedule.old_times, factor, index * factor.denominator)
+  }
+}
+
+// The whole number that's nearest to a quotient. A half is rounded up.
+spec fn nearest(dividend: Int, divisor: Int) -> Int {
+  require divisor >= 1
+
+  claim -divisor < 2 * (result * divisor - dividend) <= divisor
+
+  (2 * dividend + divisor).floor_div(2 * divisor)
+}
+
+// A position counts `factor.numerator` steps for each gap of the recording.
+spec fn is_inside(old_times: [Time], factor: Ratio, position: Int) -> Bool {
+  0 <= position <= (old_times.size - 1) * factor.numerator
+}
+
+// The exact time at a position, multiplied by `factor.numerator`.
+spec fn scaled_time(old_times: [Time], factor: Ratio, position: Int) -> Int {
+  require is_inside(old_times, factor, position)
+
+  (gap, steps) = (position / factor.numerator, position % factor.numerator)
+  if steps == 0 { return old_times[gap] * factor.numerator }
+  old_times[gap] * (factor.numerator - steps) + old_times[gap + 1] * steps
+}
+
 fn slowed_time(old_times: [Time], factor: Ratio, index: Size) -> Time? {
+  proved require can_divide(old_times, :slowed(factor))
+
+  spec due = index * factor.denominator
+  claim (result is not none) == is_inside(old_times, factor, due)
+  claim if result is some(time) {
+    time == nearest(scaled_time(old_times, factor, due), factor.numerator)
+  }
+
   // A new frame that's due on an old one has just that frame's time. So at 4 times slower, that's
   // every fourth frame.
   claim every i in 0..old_times.size {
@@ -57,9 +165,25 @@ fn slowed_time(old_times: [Time], factor: Ratio, index: Size) -> Time? {
   start + offset
 }
 
+spec fn rate_time(rate: Ratio, frame: Int) -> Int {
+  nearest(frame * ticks_per_second * rate.denominator, rate.numerator)
+}
+
+// The first frame at this rate that isn't before `start`.
+spec fn first_frame_from(start: Time, rate: Ratio) -> Int {
+  claim rate_time(rate, result - 1) < start <= rate_time(rate, result)
+
+  period = 2 * ticks_per_second * rate.denominator
+  ((2 * start - 1) * rate.numerator + period - 1).floor_div(period)
+}
+
 // The frames are counted from time 0 and not from `first`, which may have been rounded itself. That
 // way, every fourth frame at 96 a second falls exactly on one that was recorded at 24.
 fn time_at_rate(first: Time, last: Time, rate: Ratio, index: Size) -> Time? {
+  spec due = rate_time(rate, first_frame_from(first, rate) + index)
+  claim (result is not none) == (due <= last)
+  claim if result is some(chosen) { chosen == due }
+
   // Frame n is at n * period / scale. Both are doubled so that adding half of `scale` is exact.
   period = 2 * i128(ticks_per_second) * rate.denominator
   half = i128(rate.numerator)
