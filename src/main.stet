@@ -4,9 +4,10 @@ import io
 import system
 import ./cache
 import ./cache_file
+import ./frames { Frame }
 import ./listing
 import ./ratio { Ratio }
-import ./retimer { Retimer }
+import ./retimer { Retimer, is_retimed }
 import ./schedule { Pace, Schedule }
 import ./thinning { Fraction }
 
@@ -57,11 +58,32 @@ fn retime(input: Path, output: Path, options: Retiming) {
   save_cache(input, output, add => {
     add(cache.encode_start(recording.attributes))
     recording.each_frame(frame => {
-      retimer.add(thinning.thin(frame, options.keep else 1), made => add(cache.encode_frame(made)))
+      write_frames_up_to(
+        thinning.thin(frame, options.keep else 1),
+        edit retimer,
+        bytes => add(bytes),
+      )
     })
   })
 
   Console.print("wrote {retimer.frames_made.with_noun("frame", "frames")} from {old_times.size}")
+}
+
+// These claims are about the frames that get encoded, however the retimer passes them on.
+fn write_frames_up_to(take frame: Frame, edit retimer: Retimer, add: fn([u8]) fails io.Error) {
+  claim before cache.encode_frame(made) { is_retimed(made, old retimer.previous, old frame) }
+
+  // Each has the schedule's next time, and the retimer counts none that wasn't encoded.
+  claim before cache.encode_frame(made) {
+    (old retimer.schedule).due_time(old retimer.frames_made + cache.encode_frame.calls.size)
+      == made.time
+  }
+
+  claim if succeeds {
+    retimer.frames_made == old retimer.frames_made + cache.encode_frame.calls.size
+  }
+
+  retimer.add(frame, made => add(cache.encode_frame(made)))
 }
 
 fn pack(input: Path, output: Path) {

@@ -2,17 +2,45 @@
 import ./blending
 import ./frames { Frame, Time }
 import ./gaps { Gap }
+import ./motion { Instant }
+import ./plain
 import ./schedule { Schedule }
 
-pub type Retimer { schedule: Schedule, pub readonly frames_made: Size, previous: Frame? }
+pub type Retimer {
+  pub readonly schedule: Schedule,
+  pub readonly frames_made: Size,
+  pub readonly previous: Frame?,
+}
+  // It has made every frame that was due by the last old one.
+  claim if @previous is some(earlier) and @schedule.due_time(@frames_made) is some(next) {
+    earlier.time < next
+  }
 
 pub fn Retimer.new(take schedule: Schedule) -> Retimer {
   Retimer { schedule, frames_made: 0, previous: none }
 }
 
+// Whether a new frame has the right contents for its time, given the last two old ones.
+pub spec fn is_retimed(made: Frame, previous: Frame?, later: Frame) -> Bool {
+  if made.time == later.time { return identical(made, later) }
+  previous is some(earlier)
+    and earlier.time < made.time < later.time
+    and blending.have_same_attributes(made, earlier)
+    and made.rows() == plain.rows_between(
+      earlier.rows(),
+      later.rows(),
+      made.time,
+      Instant(earlier.time, made.time, later.time),
+    )
+}
+
 // Takes the next old frame, and emits the new ones up to its time.
 pub fn Retimer.add<E>(edit self, take frame: Frame, emit: fn(Frame) fails E) {
   require @previous is not some(earlier) or earlier.time < frame.time
+  require @previous is not none or @next_time_before(frame.time) is none
+
+  claim identical(@schedule, old @schedule)
+  claim if succeeds { identical(@previous, some(old frame)) }
 
   // The only old frame that a new one can fall on here is this one, and then it's an exact copy.
   claim before deliver(made, _, _) {
@@ -23,10 +51,12 @@ pub fn Retimer.add<E>(edit self, take frame: Frame, emit: fn(Frame) fails E) {
   if @previous is some(earlier) and @next_time_before(frame.time) is not none {
     gap = Gap(earlier, frame)
     while @next_time_before(frame.time) is some(time) {
+      proof schedule.times_rise(@schedule, @frames_made)
       deliver(blending.frame_at(gap, time), edit @frames_made, emit)
     }
   }
 
+  proof schedule.times_rise(@schedule, @frames_made)
   if @schedule.time_of(@frames_made) == frame.time { deliver(frame, edit @frames_made, emit) }
 
   @previous = frame
