@@ -19,6 +19,11 @@
 import crc
 import cursor
 import ./frames { Attribute, Column, Droplet, Float, Frame, Identity, Kind, Name, Time, Vector }
+import ./layout {
+  column_bytes, droplet_bytes, droplets_bytes, float_bytes, frame_bytes, int_bytes, vector_bytes,
+}
+
+part proofs/cache
 
 pub const signature: [u8] = "SPLASH01"
 pub const head_size = 12
@@ -60,28 +65,51 @@ pub fn encode_start(attributes: [Attribute]) -> List<u8> {
 }
 
 pub fn encode_frame(frame: Frame) -> List<u8> {
-  block(:frame, (edit payload) => {
-    put_int(edit payload, frame.time)
-    put_int(edit payload, frame.droplets.size)
-    for droplet in frame.droplets {
-      put_int(edit payload, droplet.identity.number)
-      put_int(edit payload, droplet.identity.birth)
-      for value in droplet.position { payload.put_le32(value.bits) }
-      for value in droplet.velocity { payload.put_le32(value.bits) }
-    }
+  claim is_block(result, :frame, frame_bytes(frame))
 
-    for column in frame.columns {
-      match column {
-        :floats(values) => for value in values { payload.put_le32(value.bits) }
-        :ints(values) => for value in values { put_int(edit payload, value) }
-      }
-    }
-  })
+  block(:frame, (edit payload) => put_frame(edit payload, frame))
+}
+
+fn put_frame(edit bytes: List<u8>, frame: Frame) {
+  claim bytes == old bytes + frame_bytes(frame)
+
+  put_int(edit bytes, frame.time)
+  put_int(edit bytes, frame.droplets.size)
+  for droplet in frame.droplets { put_droplet(edit bytes, droplet) }
+  for column in frame.columns { put_column(edit bytes, column) }
+}
+
+fn put_droplet(edit bytes: List<u8>, droplet: Droplet) {
+  claim bytes == old bytes + droplet_bytes(droplet)
+
+  put_int(edit bytes, droplet.identity.number)
+  put_int(edit bytes, droplet.identity.birth)
+  for value in droplet.position { put_float(edit bytes, value) }
+  for value in droplet.velocity { put_float(edit bytes, value) }
+}
+
+fn put_column(edit bytes: List<u8>, column: Column) {
+  claim bytes == old bytes + column_bytes(column)
+
+  match column {
+    :floats(values) => for value in values { put_float(edit bytes, value) }
+    :ints(values) => for value in values { put_int(edit bytes, value) }
+  }
 }
 
 // Returns all that comes after a cache's frames.
 pub fn encode_end() -> List<u8> {
   block(:done, (edit _payload) => {})
+}
+
+// Whether some bytes are one whole block, with this tag and payload.
+pub spec fn is_block(bytes: [u8], tag: Tag, payload: [u8]) -> Bool {
+  end = head_size + payload.size
+  bytes.size == end + checksum_size
+    and bytes.starts_with(tag.code)
+    and bytes.load_le64(4) == payload.size
+    and bytes[head_size..end] == payload
+    and bytes.load_le32(end) == crc.crc32_of(0, bytes[..end])
 }
 
 // Returns a block whose payload is what `fill` appends.
@@ -94,21 +122,50 @@ fn block(tag: Tag, fill: fn(edit List<u8>)) -> List<u8> {
   bytes
 }
 
-fn put_int(edit bytes: List<u8>, value: Int) { bytes.put_le64(u64.wrap(value)) }
+fn put_int(edit bytes: List<u8>, value: Int) {
+  claim bytes == old bytes + int_bytes(value)
 
-fn load_int(bytes: [u8], at: Int) -> Int { Int.wrap(bytes.load_le64(at)) }
+  bytes.put_le64(u64.wrap(value))
+}
+
+fn put_float(edit bytes: List<u8>, value: Float) {
+  claim bytes == old bytes + float_bytes(value)
+
+  bytes.put_le32(value.bits)
+}
+
+fn load_int(bytes: [u8], at: Int) -> Int {
+  require 0 <= at <= bytes.size - 8
+
+  claim int_bytes(result) == bytes[at..at + 8]
+
+  Int.wrap(bytes.load_le64(at))
+}
 
 pub fn load_time(bytes: [u8], at: Int) -> Time {
   Time.of(load_int(bytes, at)) else fail Problem.bad_time
 }
 
 fn load_vector(bytes: [u8], at: Int) -> Vector {
+  require 0 <= at <= bytes.size - 12
+
+  claim vector_bytes(result) == bytes[at..at + 12]
+
   frames.vector(axis => Float { bits: bytes.load_le32(at + 4 * axis) })
 }
 
 // Returns the payload of a whole block, if it's undamaged and has this tag.
 pub fn payload_of(bytes: [u8], tag: Tag) -> [u8] {
   require bytes.size >= head_size + checksum_size
+
+  // It doesn't look at the size in the head, which is how its caller found the block's end.
+  claim if succeeds and bytes.load_le64(4) == bytes.size - head_size - checksum_size {
+    is_block(bytes, tag, result)
+  }
+
+  claim every payload: List<u8> {
+    if is_block(bytes, tag, payload) { succeeds and result == payload }
+  }
 
   end = bytes.size - checksum_size
   if bytes.load_le32(end) != crc.crc32(0, bytes[..end]) { fail Problem.bad_checksum }
@@ -137,30 +194,94 @@ table value_size(kind: Kind) -> Size {
 }
 
 pub fn decode_frame(payload: [u8], attributes: [Attribute]) -> Frame fails Problem | frames.Flaw {
+  claim if succeeds {
+    frame_bytes(result) == payload and have_kinds(result.columns, attributes)
+  }
+
   if payload.size < frame_head_size { fail Problem.bad_size }
   time = load_time(payload, 0)
   count = Size.of(load_int(payload, 8)) else fail Problem.bad_size
   row_size = droplet_size + attributes.sum(attribute => value_size(attribute.kind))
   if count.checked_mul(row_size) != payload.size - frame_head_size { fail Problem.bad_size }
 
-  var at = frame_head_size + count * droplet_size
-  droplets =
-    List.filled_by(count, row => decode_droplet(payload[frame_head_size + row * droplet_size..]))
-  var columns = List<Column>()
-  for attribute in attributes {
-    values = payload[at..at + count * value_size(attribute.kind)]
-    columns.push(match attribute.kind {
-      :float => :floats(values.load_le32s(bits => Float { bits }))
-      :int => :ints(values.load_le64s(bits => Int.wrap(bits)))
-    })
+  columns_start = frame_head_size + count * droplet_size
+  droplets = decode_droplets(payload[frame_head_size..columns_start], count)
+  Frame.checked(time, droplets, decode_columns(payload[columns_start..], attributes, count))
+}
 
+// A frame that's read and then written has the very same block, checksum and all.
+pub proof fn is_written_as_it_was_read(bytes: [u8], payload: [u8], attributes: [Attribute]) {
+  require is_block(bytes, :frame, payload)
+
+  claim if decode_frame(payload, attributes) returns frame { encode_frame(frame) == bytes }
+
+  prove every other: List<u8> {
+    if is_block(other, :frame, payload) { other == bytes }
+  } by {
+    same_block(other, bytes, :frame, payload)
+  }
+}
+
+fn decode_droplets(bytes: [u8], count: Size) -> List<Droplet> {
+  require bytes.size == count * droplet_size
+
+  claim if succeeds { result.size == count and droplets_bytes(result) == bytes }
+
+  droplets = List.filled_by(count, row => decode_droplet(bytes[row * droplet_size..]))
+  proof pieces_join(bytes, droplets, droplet_size, droplet_bytes)
+  droplets
+}
+
+spec fn extras_size(attributes: [Attribute]) -> Int {
+  attributes.sum(attribute => value_size(attribute.kind))
+}
+
+pub spec fn have_kinds(columns: [Column], attributes: [Attribute]) -> Bool {
+  columns.size == attributes.size
+    and every i, column in columns { column.kind() == attributes[i].kind }
+}
+
+fn decode_columns(bytes: [u8], attributes: [Attribute], count: Size) -> List<Column> {
+  proved require bytes.size == count * extras_size(attributes)
+
+  claim have_kinds(result, attributes) and result.flat_map(column_bytes) == bytes
+  claim every column in result { column.size() == count }
+
+  var columns = List<Column>(), at = 0
+  for done, attribute in attributes {
+    invariant at == count * extras_size(attributes[..done])
+    invariant 0 <= at <= bytes.size and columns.flat_map(column_bytes) == bytes[..at]
+
+    values = bytes[at..at + count * value_size(attribute.kind)]
+    columns.push(decode_column(values, attribute.kind))
     at += values.size
   }
 
-  Frame.checked(time, droplets, columns)
+  columns
+}
+
+fn decode_column(bytes: [u8], kind: Kind) -> Column {
+  claim result.kind() == kind and column_bytes(result) == bytes
+
+  match kind {
+    :float => {
+      values = bytes.load_le32s(bits => Float { bits })
+      proof pieces_join(bytes, values, 4, float_bytes)
+      :floats(values)
+    }
+    :int => {
+      values = bytes.load_le64s(bits => Int.wrap(bits))
+      proof pieces_join(bytes, values, 8, int_bytes)
+      :ints(values)
+    }
+  }
 }
 
 fn decode_droplet(bytes: [u8]) -> Droplet {
+  require bytes.size >= droplet_size
+
+  claim if succeeds { droplet_bytes(result) == bytes[..droplet_size] }
+
   Droplet {
     identity: Identity { number: load_int(bytes, 0), birth: load_time(bytes, 8) },
     position: load_vector(bytes, 16),
