@@ -150,6 +150,9 @@ fn load_vector(bytes: [u8], at: Int) -> Vector {
   require 0 <= at <= bytes.size - 12
 
   claim vector_bytes(result) == bytes[at..at + 12]
+  claim every written: Vector {
+    if bytes[at..at + 12] == vector_bytes(written) { result == written }
+  }
 
   frames.vector(axis => Float { bits: bytes.load_le32(at + 4 * axis) })
 }
@@ -198,6 +201,21 @@ pub fn decode_frame(payload: [u8], attributes: [Attribute]) -> Frame fails Probl
     frame_bytes(result) == payload and have_kinds(result.columns, attributes)
   }
 
+  // It refuses no valid frame.
+  claim every frame: Frame {
+    if payload == frame_bytes(frame) and have_kinds(frame.columns, attributes) {
+      succeeds and identical(result, frame)
+    }
+  }
+
+  prove every frame: Frame {
+    if payload == frame_bytes(frame) and have_kinds(frame.columns, attributes) {
+      has_parts(payload, frame, attributes)
+    }
+  } by {
+    splits_into_parts(payload, frame, attributes)
+  }
+
   if payload.size < frame_head_size { fail Problem.bad_size }
   time = load_time(payload, 0)
   count = Size.of(load_int(payload, 8)) else fail Problem.bad_size
@@ -207,6 +225,13 @@ pub fn decode_frame(payload: [u8], attributes: [Attribute]) -> Frame fails Probl
   columns_start = frame_head_size + count * droplet_size
   droplets = decode_droplets(payload[frame_head_size..columns_start], count)
   Frame.checked(time, droplets, decode_columns(payload[columns_start..], attributes, count))
+}
+
+// A frame that's written and then read has every bit that it had.
+pub proof fn is_read_as_it_was_written(frame: Frame, attributes: [Attribute]) {
+  require have_kinds(frame.columns, attributes)
+
+  claim identical(decode_frame(payload_of(encode_frame(frame), :frame), attributes), frame)
 }
 
 // A frame that's read and then written has the very same block, checksum and all.
@@ -226,9 +251,32 @@ fn decode_droplets(bytes: [u8], count: Size) -> List<Droplet> {
   require bytes.size == count * droplet_size
 
   claim if succeeds { result.size == count and droplets_bytes(result) == bytes }
+  claim every written: List<Droplet> {
+    if bytes == droplets_bytes(written) { succeeds and result == written }
+  }
 
-  droplets = List.filled_by(count, row => decode_droplet(bytes[row * droplet_size..]))
-  proof pieces_join(bytes, droplets, droplet_size, droplet_bytes)
+  prove every written: List<Droplet> {
+    if bytes == droplets_bytes(written) {
+      every row, droplet in written {
+        bytes[row * droplet_size..][..droplet_size] == droplet_bytes(droplet)
+      }
+    }
+  } by {
+    pieces_split(bytes, written, droplet_size, droplet_bytes)
+  }
+
+  var droplets = List<Droplet>()
+  droplets.reserve(count)
+  for row in 0..count {
+    invariant every written: List<Droplet> {
+      if bytes == droplets_bytes(written) { droplets == written[..row] }
+    }
+
+    invariant droplets.size == row and droplets_bytes(droplets) == bytes[..row * droplet_size]
+
+    droplets.push(decode_droplet(bytes[row * droplet_size..]))
+  }
+
   droplets
 }
 
@@ -241,11 +289,19 @@ pub spec fn have_kinds(columns: [Column], attributes: [Attribute]) -> Bool {
     and every i, column in columns { column.kind() == attributes[i].kind }
 }
 
+spec fn have_shape(columns: [Column], attributes: [Attribute], count: Int) -> Bool {
+  have_kinds(columns, attributes) and every column in columns { column.size() == count }
+}
+
 fn decode_columns(bytes: [u8], attributes: [Attribute], count: Size) -> List<Column> {
   proved require bytes.size == count * extras_size(attributes)
 
-  claim have_kinds(result, attributes) and result.flat_map(column_bytes) == bytes
-  claim every column in result { column.size() == count }
+  claim have_shape(result, attributes, count) and result.flat_map(column_bytes) == bytes
+  claim every written: List<Column> {
+    if have_shape(written, attributes, count) and bytes == written.flat_map(column_bytes) {
+      result == written
+    }
+  }
 
   var columns = List<Column>(), at = 0
   for done, attribute in attributes {
@@ -255,6 +311,14 @@ fn decode_columns(bytes: [u8], attributes: [Attribute], count: Size) -> List<Col
     values = bytes[at..at + count * value_size(attribute.kind)]
     columns.push(decode_column(values, attribute.kind))
     at += values.size
+  }
+
+  prove every written: List<Column> {
+    if have_shape(written, attributes, count) and bytes == written.flat_map(column_bytes) {
+      columns == written
+    }
+  } by {
+    same_columns(columns, written, attributes, count)
   }
 
   columns
@@ -281,6 +345,16 @@ fn decode_droplet(bytes: [u8]) -> Droplet {
   require bytes.size >= droplet_size
 
   claim if succeeds { droplet_bytes(result) == bytes[..droplet_size] }
+  claim every written: Droplet {
+    if bytes[..droplet_size] == droplet_bytes(written) { succeeds and result == written }
+  }
+
+  prove every written: Droplet {
+    if bytes[..droplet_size] == droplet_bytes(written) {
+      bytes[16..28] == vector_bytes(written.position)
+        and bytes[28..40] == vector_bytes(written.velocity)
+    }
+  }
 
   Droplet {
     identity: Identity { number: load_int(bytes, 0), birth: load_time(bytes, 8) },

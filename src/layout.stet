@@ -42,7 +42,7 @@ pub spec fn column_bytes(column: Column) -> List<u8> {
 }
 
 pub spec fn vector_bytes(vector: Vector) -> List<u8> {
-  claim result.size == 12
+  claim result.size == 12 and every axis in 0..3 { result.load_le32(4 * axis) == vector[axis].bits }
 
   float_bytes(vector[0]) + float_bytes(vector[1]) + float_bytes(vector[2])
 }
