@@ -3,6 +3,7 @@ import random
 import server/scenarios {
   CommandResult, check_all_or_nothing, read_file_bytes, run_command, start_command, write_file,
 }
+import ./irregular { Beat, Shot, Start }
 import ./model { Life }
 
 // Droplet 1 is thrown upward. Droplet 2 dies, and its number is reused at 0.5 s.
@@ -202,5 +203,83 @@ test "a whole run matches the model" (
   scenarios.run(main, autostart: false, files: [("in.txt", shuffled_listing(lives, seed))], () => {
     expect run_command("pack in.txt in.splash") == CommandResult {}
     expect sorted_lines(retimed("{slowing.option} {preview.option}")) == expected
+  })
+}
+
+type Kinds = List<irregular.Kind> where it.size <= 6
+type Parts = Int where 1 <= it <= 7  // The shortest gap has 7 ns.
+type Stride = Int where 1 <= it <= 4
+
+test "a whole run on an irregular recording matches its model" (
+  kinds: Kinds,
+  start: Start,
+  beat: Beat,
+  parts: Parts,
+  stride: Stride,
+  seed: u64,
+) with scenarios {
+  var rng = random.new(seed)
+  recorded = irregular.record(kinds, start, beat, edit rng)
+  var shuffled = copy recorded
+  rng.shuffle(edit shuffled)
+
+  scenarios.run(
+    main,
+    autostart: false,
+    files: [("in.txt", irregular.write(kinds, shuffled))],
+    () => {
+      expect run_command("pack in.txt in.splash") == CommandResult {}
+      check_run(
+        kinds,
+        recorded,
+        "--slow {parts}/{stride}",
+        irregular.slowed_times(recorded, parts, stride),
+      )
+      ticks = stride * beat.ticks
+      check_run(
+        kinds,
+        recorded,
+        "--fps {parts * 1_000_000_000}/{ticks}",
+        irregular.steady_times(recorded, parts, ticks),
+      )
+    },
+  )
+}
+
+// Retimes a packed recording, in full and as a preview.
+fn check_run(kinds: Kinds, recorded: [Shot], pace: Str, times: [Int]) {
+  full = irregular.parse(kinds, retimed(pace)) else panic("dump prints a listing")
+  expect full.map(shot => shot.time) == times
+  for shot in full {
+    expected = irregular.shot_at(recorded, shot.time)
+    if recorded.has(expected) { expect shot == expected }
+    expect shot.samples.size == expected.samples.size
+    for i, made in shot.samples { expect made.is_close_to(expected.samples[i]) }
+  }
+
+  preview = full.map(shot => {
+    Shot { ..shot, samples: shot.samples.filter(made => made.number is 1 | 3..=6) }
+  })
+
+  expect irregular.parse(kinds, retimed("{pace} --keep 0.25")) == preview
+}
+
+test "a droplet that one frame misses is absent from just that frame" with scenarios {
+  text = "attributes\nframe 0\n1 0 0 0 0 2 0 0\nframe 1\nframe 2\n1 0 9 9 0 0 4 0\n"
+  scenarios.run(main, autostart: false, files: [("in.txt", text)], () => {
+    expect run_command("pack in.txt in.splash") == CommandResult {}
+    expect retimed("--slow 2") == """
+      attributes
+      frame 0
+      1 0  0 0 0  2 0 0
+      frame 0.5
+      1 0  1 0 0  2 0 0
+      frame 1
+      frame 1.5
+      1 0  9 7 0  0 4 0
+      frame 2
+      1 0  9 9 0  0 4 0
+
+      """
   })
 }
