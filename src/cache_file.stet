@@ -22,11 +22,8 @@ data Block { tag: Tag, offset: Size, size: Size }
 
 data Entry { time: Time, block: Block }
 
-pub type Recording {
-  file: io.File,
-  pub readonly attributes: List<Attribute>,
-  entries: List<Entry>,  // These are in order of time, and no two have the same time.
-}
+pub type Recording { file: io.File, pub readonly attributes: List<Attribute>, entries: List<Entry> }
+  claim every i in 1..@entries.size { @entries[i - 1].time < @entries[i].time }
 
 // Finds every frame, but doesn't read their droplets yet.
 pub fn open(path: Path) -> Recording {
@@ -61,6 +58,8 @@ pub fn Recording.times(self) -> List<Time> { @entries.map(entry => entry.time) }
 
 // Passes on each frame, in order of time.
 pub fn Recording.each_frame<E>(self, visit: fn(take Frame) fails E) {
+  claim if succeeds { cache.decode_frame.calls.size == @entries.size }
+
   @file.fail_if_changed(() => {
     for entry in @entries {
       frame = decode(@file, entry.block, :frame, bytes => cache.decode_frame(bytes, @attributes))

@@ -52,6 +52,22 @@ fn save_cache<E>(input: Path, output: Path, fill: fn(fn([u8]) fails io.Error) fa
 }
 
 fn retime(input: Path, output: Path, options: Retiming) {
+  // The file that's protected from the save is the recording.
+  claim before save_cache(protected, _, _) { last cache_file.open(protected) returned _ }
+
+  // Each frame that's decoded goes to the retimer. It's thinned only if --keep says so.
+  claim before write_frames_up_to(frame, _, _) {
+    last cache.decode_frame returned recorded and match options.keep {
+      none => identical(frame, recorded)
+      some(fraction) =>
+        frame.time == recorded.time and frame.rows() == thinning.thinned(recorded.rows(), fraction)
+    }
+  }
+
+  claim if succeeds {
+    write_frames_up_to.calls.size == cache.decode_frame.calls.size
+  }
+
   recording = cache_file.open(input)
   old_times = recording.times()
   var retimer = Retimer(Schedule(old_times, options.pace()))
@@ -87,6 +103,8 @@ fn write_frames_up_to(take frame: Frame, edit retimer: Retimer, add: fn([u8]) fa
 }
 
 fn pack(input: Path, output: Path) {
+  claim before save_cache(protected, _, _) { last io.reader(protected) returned _ }
+
   var lines = io.reader(input), parser = listing.Parser.new()
   save_cache(input, output, add => {
     while lines.read_line() is some(line) {
