@@ -34,6 +34,11 @@ test "attributes read back the same" {
   expect decode_attributes(payload_of(encode_start(attributes)[8..], :attributes)) == attributes
 }
 
+test "any attributes read back the same" (kinds: Map<Name, Kind>) {
+  written = kinds.map((name, kind) => Attribute { name, kind })
+  expect decode_attributes(payload_of(encode_start(written)[8..], :attributes)) == written
+}
+
 // The payload is built from bits, so that it can have any NaN.
 test "a frame is written with the bits that it was read with" (rows: List<([u32; 7], Time, Int)>) {
   var payload = List<u8>()

@@ -1,3 +1,4 @@
+import crc
 import system { FakeDisk }
 
 with Fs, Disk, FileInfo, FileControl = FakeDisk.new()
@@ -56,6 +57,29 @@ test "blocks have to come in their order, with nothing after them" {
     == "at byte 24: this kind of block doesn't belong here"
   expect complaint(concat([cache_with([]), "x"]))
     == "at byte 40: there's more data after the end of the cache"
+}
+
+// Makes a block with a good checksum, whatever it holds.
+fn forged_block(tag: Str, words: [u64]) -> List<u8> {
+  var bytes = copy tag.bytes
+  for word in [u64(8 * words.size)] + words { bytes.put_le64(word) }
+  bytes.put_le32(crc.crc32(0, bytes))
+  bytes
+}
+
+test "a frame that breaks a rule is refused, though its checksum is good" {
+  (number, birth, flaw): (u64, u64, Str) =
+    each((8, 11, "droplet 8 appears before its birth"), (7, 5, "two droplets have the number 7"))
+  frame = forged_block("FRAM", [10, 2, 7, 0, 0, 0, 0, number, birth, 0, 0, 0])
+  expect complaint(concat([cache.encode_start([]), frame, cache.encode_end()]))
+    == "in the frame at byte 24: {flaw}"
+}
+
+test "a block of the wrong size is refused, though its checksum is good" {
+  start = cache.encode_start([])
+  expect complaint(concat([start, forged_block("DONE", [0])]))
+    == "at byte 24: the block's size doesn't match its contents"
+  expect complaint(concat([start, forged_block("FRAM", [])])) == "at byte 24: the file is cut short"
 }
 
 test "a file that's rewritten while it's open is refused" {

@@ -83,6 +83,27 @@ test "with no options, retime writes the same bytes" with scenarios {
   })
 }
 
+// A listing can't hold a NaN's bits, so the models never try them.
+test "a cache that's slowed and sped up again has the same bytes, whatever its floats"
+    with scenarios {
+  odd_bits: [u32; 6] = [0xff80_0001, 0x7fc1_2345, 0x8000_0000, 1, 0x7f7f_ffff, 0xff80_0000]
+  var recorded = cache.encode_start([frames.Attribute { name: "größe", kind: :float }])
+  for i, bits in odd_bits {
+    odd = frames.Float { bits }
+    identity = frames.Identity { number: Int.min_value(), birth: 0 }
+    droplet = frames.Droplet { identity, position: [odd; 3], velocity: [odd; 3] }
+    recorded.append(cache.encode_frame(Frame.checked(10 * i * i, [droplet], [:floats([odd])])))
+  }
+
+  recorded.append(cache.encode_end())
+  scenarios.run(main, autostart: false, () => {
+    write_file("in.splash", recorded)
+    expect run_command("retime in.splash slow.splash --slow 3").stdout == "wrote 16 frames from 6\n"
+    expect run_command("retime slow.splash out.splash --slow 1/3").exit_code == 0
+    expect read_file_bytes("out.splash") == recorded
+  })
+}
+
 test "retime refuses what it can't do, and writes nothing" with scenarios {
   with_sample(() => {
     expect run_command("retime in.splash in.splash --slow 2")

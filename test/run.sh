@@ -38,6 +38,17 @@ ln -s in.txt link.txt
 expect_exit 2 "$PROGRAM" pack in.txt link.txt
 expect_text err 'would overwrite the input'
 
+ln -s in.splash soft.splash
+ln in.splash hard.splash
+for name in soft.splash hard.splash; do
+  expect_exit 2 "$PROGRAM" retime in.splash "$name" --slow 2
+  expect_exit 2 "$PROGRAM" retime "$name" in.splash --slow 2
+done
+cmp in.splash piped.splash
+
+expect_exit 2 "$PROGRAM" pack /dev/stdin in.txt < in.txt
+expect_text in.txt 'attributes bounces:int'
+
 expect_exit 3 "$PROGRAM" dump missing
 expect_text err 'no such file or folder'
 
