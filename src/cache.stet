@@ -242,8 +242,6 @@ pub proof fn is_written_as_it_was_read(bytes: [u8], payload: [u8], attributes: [
 
   prove every other: List<u8> {
     if is_block(other, :frame, payload) { other == bytes }
-  } by {
-    same_block(other, bytes, :frame, payload)
   }
 }
 
@@ -271,8 +269,6 @@ fn decode_droplets(bytes: [u8], count: Size) -> List<Droplet> {
     invariant every written: List<Droplet> {
       if bytes == droplets_bytes(written) { droplets == written[..row] }
     }
-
-    invariant droplets.size == row and droplets_bytes(droplets) == bytes[..row * droplet_size]
 
     droplets.push(decode_droplet(bytes[row * droplet_size..]))
   }

@@ -67,14 +67,6 @@ fn kept_rows(frame: Frame, fraction: Fraction) -> List<Size> {
 
   var rows = List<Size>()
   for row, droplet in frame.droplets {
-    invariant every kept in rows {
-      kept < row and is_kept(frame.droplets[kept].identity.number, fraction)
-    }
-
-    invariant every seen in 0..row {
-      if is_kept(frame.droplets[seen].identity.number, fraction) { rows.has(seen) }
-    }
-
     invariant rows.map(kept => frame.row(kept)) == thinned(frame.rows()[..row], fraction)
 
     if is_kept(droplet.identity.number, fraction) { rows.push(row) }

@@ -22,8 +22,6 @@ proof fn finds_row(frame: Frame, index: Int) {
 
 proof fn finds_numbers(frame: Frame, number: Int) {
   claim (plain.with_number(frame.rows(), number) is not none) == gaps.has_number(frame, number)
-
-  prove every i in 0..frame.droplets.size { frame.rows()[i].droplet == frame.droplets[i] }
 }
 
 proof fn holder_is_carried_on(gap: Gap, index: Int, source: Source, time: Time, instant: Instant) {
@@ -59,15 +57,11 @@ proof fn sources_give_plain_rows(gap: Gap, sources: [Source], made: Frame, insta
 
   rows = plain.rows_between(gap.earlier.rows(), gap.later.rows(), made.time, instant)
   count = gap.earlier.droplets.size
-  arrivals = gap.arrivals(gap.later.droplets.size, made.time)
-  newcomers = plain.newcomers(gap.earlier.rows(), gap.later.rows(), made.time)
   arrivals_are_newcomers(gap, gap.later.droplets.size, made.time)
   prove rows.size == sources.size
   prove every i in 0..count { made.row(i) == rows[i] } by {
     holder_is_carried_on(gap, i, sources[i], made.time, instant)
   }
 
-  prove every i in count..sources.size { made.row(i) == rows[i] } by {
-    prove newcomers[i - count] == gap.later.row(arrivals[i - count])
-  }
+  prove every i in count..sources.size { made.row(i) == rows[i] }
 }

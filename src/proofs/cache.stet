@@ -11,20 +11,7 @@ proof fn pieces_join<T: Exact>(bytes: [u8], items: [T], width: Int, piece: fn(T)
   if not items.is_empty() {
     last = items.size - 1
     pieces_join(bytes[..last * width], items[..last], width, piece)
-    prove piece(items[last]) == bytes[last * width..]
   }
-}
-
-proof fn same_block(a: [u8], b: [u8], tag: Tag, payload: [u8]) {
-  require is_block(a, tag, payload) and is_block(b, tag, payload)
-
-  claim a == b
-
-  end = head_size + payload.size
-  prove a[..4] == b[..4]
-  prove a[4..head_size] == b[4..head_size]
-  prove a[..end] == b[..end]
-  prove a[end..] == b[end..]
 }
 
 proof fn pieces_split<T: Exact>(bytes: [u8], items: [T], width: Int, piece: fn(T) -> List<u8>) {
@@ -80,7 +67,6 @@ proof fn same_columns(a: [Column], b: [Column], attributes: [Attribute], count: 
     last = a.size - 1
     prove a.flat_map(column_bytes) == a[..last].flat_map(column_bytes) + column_bytes(a[last])
     prove b.flat_map(column_bytes) == b[..last].flat_map(column_bytes) + column_bytes(b[last])
-    prove column_bytes(a[last]).size == column_bytes(b[last]).size
     same_column(a[last], b[last])
     same_columns(a[..last], b[..last], attributes[..last], count)
   }
@@ -94,12 +80,10 @@ proof fn same_column(a: Column, b: Column) {
   if (a, b) is (:floats(xs), :floats(ys)) {
     pieces_split(column_bytes(a), xs, 4, float_bytes)
     pieces_split(column_bytes(a), ys, 4, float_bytes)
-    prove every i in 0..xs.size { float_bytes(xs[i]) == float_bytes(ys[i]) }
   }
 
   if (a, b) is (:ints(xs), :ints(ys)) {
     pieces_split(column_bytes(a), xs, 8, int_bytes)
     pieces_split(column_bytes(a), ys, 8, int_bytes)
-    prove every i in 0..xs.size { int_bytes(xs[i]) == int_bytes(ys[i]) }
   }
 }

@@ -6,12 +6,6 @@ proof fn rate_times_rise(rate: Ratio, frame: Int) {
   require is_divisible(ticks_per_second, rate)
 
   claim rate_time(rate, frame) < rate_time(rate, frame + 1)
-
-  rounds_apart(
-    frame * ticks_per_second * rate.denominator,
-    (frame + 1) * ticks_per_second * rate.denominator,
-    rate.numerator,
-  )
 }
 
 proof fn slowed_times_rise(old_times: [Time], factor: Ratio, index: Int) {
@@ -24,11 +18,6 @@ proof fn slowed_times_rise(old_times: [Time], factor: Ratio, index: Int) {
     < nearest(scaled_time(old_times, factor, position + factor.denominator), factor.numerator)
 
   moves_on(old_times, factor, position, factor.denominator)
-  rounds_apart(
-    scaled_time(old_times, factor, position),
-    scaled_time(old_times, factor, position + factor.denominator),
-    factor.numerator,
-  )
 }
 
 proof fn is_not_past_the_end(old_times: [Time], factor: Ratio, position: Int) {
@@ -39,14 +28,7 @@ proof fn is_not_past_the_end(old_times: [Time], factor: Ratio, position: Int) {
 
   end = (old_times.size - 1) * factor.numerator
   moves_on(old_times, factor, position, end - position)
-  prove scaled_time(old_times, factor, end) == old_times[old_times.size - 1] * factor.numerator
   prove scaled_time(old_times, factor, position) <= scaled_time(old_times, factor, end)
-}
-
-proof fn rounds_apart(low: Int, high: Int, divisor: Int) {
-  require divisor >= 1 and low + divisor <= high
-
-  claim nearest(low, divisor) < nearest(high, divisor)
 }
 
 // A new frame may be several gaps after the one before it, so this adds up the steps between them.
@@ -71,10 +53,4 @@ proof fn one_step(old_times: [Time], factor: Ratio, position: Int) {
   claim gap + 1 < old_times.size
   claim scaled_time(old_times, factor, position + 1) - scaled_time(old_times, factor, position)
     == old_times[gap + 1] - old_times[gap]
-
-  if position % factor.numerator == factor.numerator - 1 {
-    prove (position + 1) / factor.numerator == gap + 1 and (position + 1) % factor.numerator == 0
-  } else {
-    prove (position + 1) / factor.numerator == gap
-  }
 }
