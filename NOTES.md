@@ -12,6 +12,9 @@
   frame that lacks it, or until another droplet is born with its number, if that's sooner.
 - **What if a recorded frame shows a droplet before its birth?** Copying it would break rule 1, and
   dropping it would break rule 4, so the cache is refused.
+- **What if one frame misses a droplet that the frames on both sides have?** Putting it back would
+  break rule 4, so it's absent from that frame alone, and blinks there as it did in the recording.
+  Rule 6 is read as being about neighboring frames.
 
 ## Rules that must always hold
 1. A droplet never appears before its birth.
@@ -26,8 +29,8 @@
 ## Other rules
 - New frames lie between the first old frame and the last. The last is left out if no new time falls
   on it, and with `--fps` so is the first. A recording that spans no new time gives no frames.
-- New times are rounded to the nearest nanosecond. A pace that would put frames closer than that is
-  refused.
+- New times are rounded to the nearest nanosecond, and to the later one in a tie. A pace that would
+  put frames closer than that is refused.
 - A frame on an old one keeps the old order of droplets. One in a gap has the earlier frame's order,
   and then the droplets with new numbers.
 - A droplet that a frame lacks, though it was already born, appears right after that frame if the

@@ -33,21 +33,60 @@ are in seconds, with up to 9 decimal places. An extra attribute is a 32-bit `flo
 `int`, so a color takes three.
 
 ## What's proved
-All but the last are about frames in memory, after they're read and before they're written.
-- No frame has a droplet before its birth, or the same number twice. A recorded frame is checked
-  for both as it's read, and is refused only if it breaks one.
+These hold for every input, in a run that doesn't panic or run out of memory. It isn't proved that a
+run never does. `stet prove --list-claims` prints the claims themselves.
+
+**Droplets**
+- No frame has a droplet before its birth, or the same number twice.
 - Each droplet of a new frame is worked out from recorded rows with its own number and birth, and
-  from no others. Each of its whole numbers is one that was recorded for it, in that attribute.
-- Between two frames, every droplet of the later one is there from its birth on.
+  from no others.
+- Between two neighboring old frames, a droplet has the whole numbers that the earlier one records
+  for it, or the later one's if the earlier doesn't have it.
+- In such a gap, every droplet of the later frame is there from its birth on. Every droplet of the
+  earlier one lasts the whole gap, or until the birth of another that has its number in the later.
+- A frame in a gap has just the droplets, order and values that [src/plain.stet](src/plain.stet)
+  describes. That shares the program's formulas for motion and blending, which are only tested.
+
+**Times**
+- Each new time is the exact one for its pace, rounded to the nearest nanosecond. New times rise,
+  and stay between the first old time and the last.
+- `retime` takes in every frame that it decodes. Up to that frame's time, it encodes one frame for
+  each new time, in order, and no others. Each is a copy of an old frame, or is made as above from
+  the two around it.
+
+**Exact values**
 - Without thinning, a new frame that has an old one's time is an exact copy of it.
-- Thinning keeps exactly the droplets whose numbers are chosen, with all their values. The choice
-  depends only on the number and the fraction, and a smaller fraction chooses no new ones.
-- A file is only written by a save that's all or nothing, after a check that it isn't the input.
+- A frame's block that's decoded and encoded again has the same bytes, checksum and all. Every frame
+  that's encoded is accepted when it's decoded with its own attributes, and has every bit that it had.
+  This stops at the block: finding it in one file and adding it to another are only tested.
+
+**Previews**
+- Thinning keeps exactly the droplets whose numbers are chosen, in order and with all their values.
+  The choice depends only on the number and the fraction, and a smaller fraction chooses no new ones.
+- Blending two thinned frames gives the same droplets, order and values as thinning their blend. So
+  each frame of a preview is the full frame without the droplets that weren't chosen.
+
+**Files**
+- A file is only written by a save that's all or nothing, after a check that it isn't the file that
+  was opened as the input.
+
+## What's checked on every run
+- A recorded frame is refused if it has a droplet before its birth, or the same number twice. It's
+  proved that this check refuses no other frame.
+- Each block's checksum, that no two frames have one time, and that the cache didn't change while its
+  frames were read.
+- That old frames reach the retimer in order of time, with the same kinds of attributes, and that no
+  new frame is due before the first. Only a bug could break these, so the program would panic.
 
 ## What's only tested
-- Reading and writing both formats, including that a cache keeps every bit of every value, that
-  damage is noticed, and that frames are put in order of time.
-- The formulas for motion and blending, how long a dying droplet lasts, and which share is kept.
-- Which times get a frame, and that the command joins these parts correctly. Whole runs are compared
-  with a model, and with a fountain of 100,000 droplets whose true paths are known.
-- That a kill, a power cut or a failing disk leaves the old output or the new one.
+- The formulas for motion and blending, and which numbers a fraction chooses.
+- The rest of the cache format: its attributes, its end, finding each frame's block, and that damage
+  is noticed.
+- Reading and writing listings.
+- That the options and the recording's times reach the schedule, and that the encoded blocks reach the
+  output.
+- That a kill, a power cut or a failing disk leaves the old output or the new one, and that a link to
+  the input is recognized as the input.
+
+Whole runs are compared with a model that knows each droplet's real life, with one of irregular
+recordings, and with a fountain of 100,000 droplets whose true paths are known.
