@@ -46,4 +46,7 @@
   number. Times have to be within 4e9 seconds of 0, and a listing's times are never rounded.
 - A cache has to be a regular file, since its frames are read out of order. A listing may be a pipe.
 - An output that already exists is replaced.
+- A run that gets no chance to clean up leaves a hidden file, `.OUTPUT.….saving~`, which the next save
+  of that output removes. That's after `kill -9`, a crash, a power cut, a second Ctrl-C, or 5 s
+  without reacting to the first.
 - `dump` prints as it reads, so it may print some frames before it reports a damaged one.

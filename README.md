@@ -24,7 +24,7 @@ old frames are in memory at once: with 2 million droplets in each, a run takes a
 about half a second for each new frame.
 
 The exit code is 1 for an invalid cache or listing, 2 for a wrong command line, and 3 if a file
-can't be read or written.
+can't be read or written. Ctrl-C, SIGTERM or SIGHUP stops a run and removes its unfinished output.
 
 ## Formats
 The binary cache is described at the top of [src/cache.stet](src/cache.stet). `pack` makes one from
@@ -87,6 +87,7 @@ run never does. `stet prove --list-claims` prints the claims themselves.
   output.
 - That a kill, a power cut or a failing disk leaves the old output or the new one, and that a link to
   the input is recognized as the input.
+- That a run which a signal stops removes its unfinished output.
 
 Whole runs are compared with a model that knows each droplet's real life, with one of irregular
 recordings, and with a fountain of 100,000 droplets whose true paths are known.

@@ -1,7 +1,9 @@
 // The command line, and the only place where a file is written.
 import cli
 import io
+import sockets
 import system
+import tasks
 import ./cache
 import ./cache_file
 import ./frames { Frame }
@@ -39,16 +41,32 @@ fn Retiming.pace(self) -> Pace {
 
 type OutputIsInput {}
 
-// Saves what `fill` adds, and then the block that ends a cache. If it fails, nothing is changed.
+// Saves what `fill` adds, and then the block that ends a cache. If it fails or a signal stops it,
+// nothing is changed. A `fill` that computes for long between adds calls `stop_if_interrupted`.
 fn save_cache<E>(input: Path, output: Path, fill: fn(fn([u8]) fails io.Error) fails E | io.Error) {
   claim never uses files except [files.read, io.save_with]
   claim before io.save_with(path, _, _) { io.is_same_file(input, path) returned false }
 
   if io.is_same_file(input, output) { fail OutputIsInput {} }
-  io.save_with(output, add => {
-    fill(bytes => add(bytes))
-    add(cache.encode_end())
+
+  // A signal that wasn't caught would leave the unfinished file behind.
+  (_, received) = sockets.until_signal([:int, :term, :hup], 5s, () => {
+    io.save_with(output, add => {
+      fill(bytes => {
+        stop_if_interrupted(output)
+        add(bytes)
+      })
+
+      add(cache.encode_end())
+    })
   })
+
+  if received is some(signal) { Signals.exit_with_signal(signal) }
+}
+
+// A signal is only noticed at a wait.
+fn stop_if_interrupted(output: Path) {
+  if not tasks.yield_now() { fail io.error(output, :canceled) }
 }
 
 fn retime(input: Path, output: Path, options: Retiming) {
@@ -74,6 +92,7 @@ fn retime(input: Path, output: Path, options: Retiming) {
   save_cache(input, output, add => {
     add(cache.encode_start(recording.attributes))
     recording.each_frame(frame => {
+      stop_if_interrupted(output)
       write_frames_up_to(
         thinning.thin(frame, options.keep else 1),
         edit retimer,
@@ -157,6 +176,7 @@ fn main() -> u8 {
       cache_file.Damage(damage) => report(invalid_input, "{command.input_name()}: {damage}")
       OutputIsInput(_) => report(invalid_command, "the output would overwrite the input")
       schedule.TooFine(_) => report(invalid_command, "the new frames would be under 1 ns apart")
+      io.Error(error) if error.reason is :canceled => file_failure  // It ends by its signal.
       io.Error(error) => report(file_failure, "{error.unquoted()}")
     }
   }
