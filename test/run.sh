@@ -52,5 +52,13 @@ expect_text in.txt 'attributes bounces:int'
 expect_exit 3 "$PROGRAM" dump missing
 expect_text err 'no such file or folder'
 
+# Standard output is a file that can't be written, like any other.
+onto_full_disk() { "$@" > /dev/full; }
+expect_exit 3 onto_full_disk "$PROGRAM" dump in.splash
+expect_text err 'standard output: the disk is full'
+expect_exit 3 onto_full_disk "$PROGRAM" retime in.splash same.splash
+expect_text err 'standard output: the disk is full'
+cmp in.splash same.splash
+
 expect_exit 0 "$PROGRAM" --help
 expect_text out usage
