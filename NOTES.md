@@ -49,4 +49,6 @@
 - A run that gets no chance to clean up leaves a hidden file, `.OUTPUT.….saving~`, which the next save
   of that output removes. That's after `kill -9`, a crash, a power cut, a second Ctrl-C, or 5 s
   without reacting to the first.
+- `retime` prints its summary after it has saved. If that can't be written, it exits with 3 and the
+  new cache stays.
 - `dump` prints as it reads, so it may print some frames before it reports a damaged one.

@@ -101,7 +101,8 @@ fn retime(input: Path, output: Path, options: Retiming) {
     })
   })
 
-  Console.print("wrote {retimer.frames_made.with_noun("frame", "frames")} from {old_times.size}")
+  summary = "wrote {retimer.frames_made.with_noun("frame", "frames")} from {old_times.size}\n"
+  io.with_stdout(add => add(summary))
 }
 
 // These claims are about the frames that get encoded, however the retimer passes them on.
