@@ -25,6 +25,9 @@ import ./layout {
 
 part proofs/cache
 
+// Every value fits its field of the format, and every read is inside its block.
+must only panic explicitly
+
 pub const signature: [u8] = "SPLASH01"
 pub const head_size = 12
 pub const checksum_size = 4
@@ -143,6 +146,8 @@ fn load_int(bytes: [u8], at: Int) -> Int {
 }
 
 pub fn load_time(bytes: [u8], at: Int) -> Time {
+  require 0 <= at <= bytes.size - 8
+
   Time.of(load_int(bytes, at)) else fail Problem.bad_time
 }
 
@@ -321,6 +326,8 @@ fn decode_columns(bytes: [u8], attributes: [Attribute], count: Size) -> List<Col
 }
 
 fn decode_column(bytes: [u8], kind: Kind) -> Column {
+  require bytes.size % value_size(kind) == 0
+
   claim result.kind() == kind and column_bytes(result) == bytes
 
   match kind {
