@@ -35,9 +35,12 @@ pub data Droplet { identity: Identity, position: Vector, velocity: Vector }
 
 pub type Kind = float | int
 
+// A cache has 32 bits for the size of a name.
+pub const max_name_size = 0xffff_ffff
+
 // A name is one printable word, so that it can go in a listing.
 pub type Name = Text
-  where not it.is_empty() and it.chars.all(c => c != ' ' and not c.is_unsafe_to_print())
+  where 1 <= it.size <= max_name_size and it.chars.all(c => c != ' ' and not c.is_unsafe_to_print())
 
 // An extra attribute that the artist added. One with several parts, such as a color, is stored as
 // an attribute for each part.

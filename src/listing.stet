@@ -74,7 +74,13 @@ fn Parser.mistake(self, message: Str) -> Mistake { Mistake { line_number: @line_
 fn Parser.parse_attributes(self, words: [Str]) -> List<Attribute> {
   ["attributes", ..] = words else fail @mistake(no_attributes)
   attributes = words[1..].map(word => {
-    parse_attribute(word) else fail @mistake("expected NAME:float or NAME:int, but found {word}")
+    (name, kind) = word.cut_last(':')
+    if name.size > frames.max_name_size {
+      fail @mistake("an attribute's name is too long for a cache")
+    }
+
+    parse_attribute(name, kind)
+      else fail @mistake("expected NAME:float or NAME:int, but found {word}")
   })
 
   if not frames.have_distinct_names(attributes) {
@@ -84,8 +90,7 @@ fn Parser.parse_attributes(self, words: [Str]) -> List<Attribute> {
   attributes
 }
 
-fn parse_attribute(word: Str) -> Attribute? {
-  (name, kind) = word.cut_last(':')
+fn parse_attribute(name: Str, kind: Str?) -> Attribute? {
   Attribute { name: try Name.of(name), kind: try Kind.from_name(try kind) }
 }
 
