@@ -34,7 +34,8 @@ are in seconds, with up to 9 decimal places. An extra attribute is a 32-bit `flo
 
 ## What's proved
 These hold for every input, in a run that doesn't panic or run out of memory. It isn't proved that a
-run never does. `stet prove --list-claims` prints the claims themselves.
+run never does, except that the code which encodes and decodes blocks has no sum, index or conversion
+that can fail. `stet prove --list-claims` prints the claims themselves.
 
 **Droplets**
 - No frame has a droplet before its birth, or the same number twice.
@@ -50,9 +51,9 @@ run never does. `stet prove --list-claims` prints the claims themselves.
 **Times**
 - Each new time is the exact one for its pace, rounded to the nearest nanosecond. New times rise,
   and stay between the first old time and the last.
-- `retime` takes in every frame that it decodes. Up to that frame's time, it encodes one frame for
-  each new time, in order, and no others. Each is a copy of an old frame, or is made as above from
-  the two around it.
+- A `retime` that succeeds takes in every frame that was found in the cache, in order of time. It
+  encodes one frame for each new time, in order, and no others. Each is a copy of an old frame, or is
+  made as above from the two around it.
 
 **Exact values**
 - Without thinning, a new frame that has an old one's time is an exact copy of it.
@@ -83,8 +84,7 @@ run never does. `stet prove --list-claims` prints the claims themselves.
 - The rest of the cache format: its attributes, its end, finding each frame's block, and that damage
   is noticed.
 - Reading and writing listings.
-- That the options and the recording's times reach the schedule, and that the encoded blocks reach the
-  output.
+- Turning `--slow` or `--fps` into a pace, and that the encoded blocks reach the output.
 - That a kill, a power cut or a failing disk leaves the old output or the new one, and that a link to
   the input is recognized as the input.
 - That a run which a signal stops removes its unfinished output.

@@ -86,6 +86,33 @@ fn retime(input: Path, output: Path, options: Retiming) {
     write_frames_up_to.calls.size == cache.decode_frame.calls.size
   }
 
+  // There's one schedule, for the pace that was asked for and all of the recording's times.
+  claim Schedule.new.calls.size <= 1
+  claim before Schedule.new(times, pace) {
+    pace == options.pace()
+      and last cache_file.Recording.times returned recorded
+      and times == recorded
+  }
+
+  // Every frame that's encoded comes from a retimer that follows that schedule, and has counted it.
+  claim never uses cache.encode_frame except [write_frames_up_to]
+  claim before write_frames_up_to(_, retimer, _) {
+    last Schedule.new returned planned
+      and identical(retimer.schedule, planned)
+      and retimer.frames_made == cache.encode_frame.calls.size
+  }
+
+  // The retimer gets a frame for each of the recording's times, so it reaches the schedule's end.
+  claim before write_frames_up_to(frame, _, _) {
+    last cache_file.Recording.times returned recorded
+      and recorded.get(write_frames_up_to.calls.size) == frame.time
+  }
+
+  claim if succeeds {
+    last cache_file.Recording.times returned recorded
+      and write_frames_up_to.calls.size == recorded.size
+  }
+
   recording = cache_file.open(input)
   old_times = recording.times()
   var retimer = Retimer(Schedule(old_times, options.pace()))
@@ -118,6 +145,10 @@ fn write_frames_up_to(take frame: Frame, edit retimer: Retimer, add: fn([u8]) fa
   claim if succeeds {
     retimer.frames_made == old retimer.frames_made + cache.encode_frame.calls.size
   }
+
+  // The retimer has taken the frame in, and so has made every one that was due by its time.
+  claim identical(retimer.schedule, old retimer.schedule)
+  claim if succeeds { identical(retimer.previous, some(old frame)) }
 
   retimer.add(frame, made => add(cache.encode_frame(made)))
 }
