@@ -9,12 +9,22 @@
   frame that falls on an old one has to keep exactly the old values. Times, births and velocities
   stay in the simulation's own seconds, and the splash looks slower because it has more frames.
 - **When does a droplet die?** A cache doesn't say. It's taken to last until the first recorded
-  frame that lacks it, or until another droplet is born with its number, if that's sooner.
+  frame that lacks it, or until the birth of another that has its number in that frame.
 - **What if a recorded frame shows a droplet before its birth?** Copying it would break rule 1, and
   dropping it would break rule 4, so the cache is refused.
 - **What if one frame misses a droplet that the frames on both sides have?** Putting it back would
   break rule 4, so it's absent from that frame alone, and blinks there as it did in the recording.
   Rule 6 is read as being about neighboring frames.
+- **May a droplet pass through the floor?** A cache doesn't say where the floor is, so one that dies
+  or bounces in a gap can. One that dies goes on for up to a gap's travel, which is 20 cm at 5 m/s and
+  24 frames a second. Holding it at its last position would prevent that, but it would freeze in the
+  air. An option that names the floor would do both.
+- **Should `--fps` snap to a recorded time that's very near?** It doesn't. If times were recorded to
+  six places, as 0.041667 and 0.083333, `--fps 24` just misses them: a frame can show the whole numbers
+  of the one before, and the last can be left out. `--slow` isn't affected.
+- **Should a listing have to mark its end?** It has no mark, so `pack` accepts one that was cut short
+  after a whole droplet, or inside its last value, as when a pipe's writer dies. A required last line
+  would catch that, but would refuse the listings that exist.
 
 ## Rules that must always hold
 1. A droplet never appears before its birth.
@@ -36,8 +46,7 @@
 - A droplet that a frame lacks, though it was already born, appears right after that frame if the
   next one has it. It displaces any other droplet with its number.
 - Along an axis on which its velocity doesn't change sign, a droplet stays between its two recorded
-  positions. A cache doesn't say where the floor is, so one that bounces or dies in a gap may still
-  pass a little way through it.
+  positions.
 - Where a value would come out infinite or NaN, the droplet's recorded value is held instead.
 - A NaN keeps its bits through `retime`, but a listing shows every NaN alike.
 - A preview is exactly the full result with some droplets left out. Thinning a preview again by the

@@ -34,8 +34,8 @@ are in seconds, with up to 9 decimal places. An extra attribute is a 32-bit `flo
 
 ## What's proved
 These hold for every input, in a run that doesn't panic or run out of memory. It isn't proved that a
-run never does, except that the code which encodes and decodes blocks has no sum, index or conversion
-that can fail. `stet prove --list-claims` prints the claims themselves.
+run never does, though no sum, index or conversion in [src/cache.stet](src/cache.stet) can fail.
+`stet prove --list-claims` prints the claims themselves.
 
 **Droplets**
 - No frame has a droplet before its birth, or the same number twice.
@@ -83,7 +83,8 @@ that can fail. `stet prove --list-claims` prints the claims themselves.
 - The formulas for motion and blending, and which numbers a fraction chooses.
 - The rest of the cache format: its attributes, its end, finding each frame's block, and that damage
   is noticed.
-- Reading and writing listings.
+- Reading and writing listings. The test of a name that's too long for a cache needs about 8 GB of
+  memory, so it's in slow/, and is run by hand.
 - Turning `--slow` or `--fps` into a pace, and that the encoded blocks reach the output.
 - That a kill, a power cut or a failing disk leaves the old output or the new one, and that a link to
   the input is recognized as the input.
