@@ -1,24 +1,6 @@
 # Notes
 
 ## Open questions about the spec
-- **Is there a cache format to match?** The spec calls it invented and gives no layout, so this
-  project defines one. `pack` and `dump` convert it from and to text, since nothing else writes it.
-- **What are "reordered frames"?** Both readings are handled: droplets may come in any order within
-  a frame, and frames may come in any order within a file.
-- **Should slow motion stretch the stored times and shrink the velocities?** It doesn't, because a
-  frame that falls on an old one has to keep exactly the old values. Times, births and velocities
-  stay in the simulation's own seconds, and the splash looks slower because it has more frames.
-- **When does a droplet die?** A cache doesn't say. It's taken to last until the first recorded
-  frame that lacks it, or until the birth of another that has its number in that frame.
-- **What if a recorded frame shows a droplet before its birth?** Copying it would break rule 1, and
-  dropping it would break rule 4, so the cache is refused.
-- **What if one frame misses a droplet that the frames on both sides have?** Putting it back would
-  break rule 4, so it's absent from that frame alone, and blinks there as it did in the recording.
-  Rule 6 is read as being about neighboring frames.
-- **May a droplet pass through the floor?** A cache doesn't say where the floor is, so one that dies
-  or bounces in a gap can. One that dies goes on for up to a gap's travel, which is 20 cm at 5 m/s and
-  24 frames a second. Holding it at its last position would prevent that, but it would freeze in the
-  air. An option that names the floor would do both.
 - **Should `--fps` snap to a recorded time that's very near?** It doesn't. If times were recorded to
   six places, as 0.041667 and 0.083333, `--fps 24` just misses them: a frame can show the whole numbers
   of the one before, and the last can be left out. `--slow` isn't affected.
@@ -32,11 +14,19 @@
 3. Whole-number attributes are never averaged: each value was recorded for that same droplet.
 4. Without thinning, a new frame that falls exactly on an old one has exactly the old values.
 5. A preview doesn't flicker: a droplet is kept for its whole life, or not at all.
-6. Without thinning, no droplet goes missing between two frames that both have it, and no frame has
-   the same number twice.
+6. Without thinning, no droplet goes missing between two neighboring frames that both have it, and
+   no frame has the same number twice.
 7. My recording is never overwritten, and a run that fails leaves no half-written cache.
 
 ## Other rules
+- Droplets may come in any order within a frame, and frames may come in any order within a file.
+- Slow motion doesn't stretch the stored times or shrink the velocities. Times, births and velocities
+  stay in the simulation's own seconds, and the splash looks slower because it has more frames.
+- A droplet lasts until the first recorded frame that lacks it, or until the birth of another that
+  has its number in that frame.
+- A cache is refused if a recorded frame shows a droplet before its birth.
+- A droplet that one frame misses, though the frames on both sides have it, is absent from that frame
+  alone. It blinks there as it did in the recording.
 - New frames lie between the first old frame and the last. The last is left out if no new time falls
   on it, and with `--fps` so is the first. A recording that spans no new time gives no frames.
 - New times are rounded to the nearest nanosecond, and to the later one in a tie. A pace that would

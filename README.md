@@ -23,14 +23,18 @@ earlier values. One that's just been born, or is about to die, moves in a straig
 old frames are in memory at once: with 2 million droplets in each, a run takes about 400 MB, and
 about half a second for each new frame.
 
+A cache doesn't say where the floor is, so a droplet that dies or bounces between two frames may pass
+through it. One that dies goes on for up to a gap's travel, which is 20 cm at 5 m/s and 24 frames a
+second.
+
 The exit code is 1 for an invalid cache or listing, 2 for a wrong command line, and 3 if a file
 can't be read or written. Ctrl-C, SIGTERM or SIGHUP stops a run and removes its unfinished output.
 
 ## Formats
-The binary cache is described at the top of [src/cache.stet](src/cache.stet). `pack` makes one from
-a text listing such as [demo/drops.txt](demo/drops.txt), and `dump` prints one in that form. Times
-are in seconds, with up to 9 decimal places. An extra attribute is a 32-bit `float` or a 64-bit
-`int`, so a color takes three.
+The binary cache is this project's own, and is described at the top of
+[src/cache.stet](src/cache.stet). `pack` makes one from a text listing such as
+[demo/drops.txt](demo/drops.txt), and `dump` prints one in that form. Times are in seconds, with up
+to 9 decimal places. An extra attribute is a 32-bit `float` or a 64-bit `int`, so a color takes three.
 
 ## What's proved
 These hold for every input, in a run that doesn't panic or run out of memory. It isn't proved that a
