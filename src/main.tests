@@ -304,3 +304,77 @@ test "a droplet that one frame misses is absent from just that frame" with scena
       """
   })
 }
+
+// Runs a test's commands on a machine that has a listing packed as in.splash.
+fn with_packed(text: Str, scene: fn()) {
+  scenarios.run(main, autostart: false, files: [("in.txt", text)], () => {
+    expect run_command("pack in.txt in.splash") == CommandResult {}
+    scene()
+  })
+}
+
+test "--fps gives back frames whose times were recorded to six places" with scenarios {
+  text = """
+    attributes bounces:int
+    frame 0.041667
+    1 0  0 1 0  24 0 0  0
+    2 0  5 1 0  0 0 0  0
+    frame 0.083333
+    1 0  1 1 0  24 0 0  1
+    2 0  5 1 0  0 0 0  0
+    frame 0.125
+    1 0  2 1 0  24 0 0  2
+    2 0  5 1 0  0 0 0  0
+    frame 0.166667
+    1 0  3 1 0  24 0 0  3
+    frame 0.208333
+    1 0  4 1 0  24 0 0  4
+
+    """
+  with_packed(text, () => {
+    expect run_command("retime in.splash out.splash --fps 24")
+      == CommandResult { stdout: "wrote 5 frames from 5\n" }
+    expect run_command("dump out.splash") == CommandResult { stdout: text }
+  })
+}
+
+test "--fps up to 100,000 snaps to the nearest frame within a microsecond" with scenarios {
+  text = """
+    attributes mark:int
+    frame 0.000001
+    1 0  0 0 0  0 0 0  1
+    frame 0.0000095
+    1 0  0 0 0  0 0 0  2
+    frame 0.0000105
+    1 0  0 0 0  0 0 0  3
+    frame 0.000018999
+    1 0  0 0 0  0 0 0  4
+    frame 0.0000292
+    1 0  0 0 0  0 0 0  5
+    frame 0.0000309
+    1 0  0 0 0  0 0 0  6
+    frame 0.000039
+    1 0  0 0 0  0 0 0  7
+
+    """
+  with_packed(text, () => {
+    expect run_command("retime in.splash fine.splash --fps 200000")
+      == CommandResult { stdout: "wrote 7 frames from 7\n" }
+    expect run_command("retime in.splash out.splash --fps 100000")
+      == CommandResult { stdout: "wrote 5 frames from 7\n" }
+    expect run_command("dump out.splash").stdout == """
+      attributes mark:int
+      frame 0.000001
+      1 0  0 0 0  0 0 0  1
+      frame 0.0000105
+      1 0  0 0 0  0 0 0  3
+      frame 0.00002
+      1 0  0 0 0  0 0 0  4
+      frame 0.0000292
+      1 0  0 0 0  0 0 0  5
+      frame 0.000039
+      1 0  0 0 0  0 0 0  7
+
+      """
+  })
+}
