@@ -13,8 +13,10 @@ pub data Shot { time: Int, samples: List<Sample> }
 const second = 1_000_000_000
 
 // A gap is from 1 to 4 of these, in nanoseconds. With the least, a birth often falls on a new time.
+// With the next, a new time is often near an old one, at rates on both sides of 100,000 a second.
 pub table Beat | ticks: Int {
   tiny         | 7
+  brief        | 10_000
   usual        | 41_666_667
   long         | 3_000_000_001
 }
@@ -92,7 +94,10 @@ pub fn steady_times(shots: [Shot], count: Int, ticks: Int) -> List<Int> {
   first = shots.first()?.time else return []
   var times = List<Int>(), frame = i128(first) * count / ticks - 2
   loop {
-    time = rounded(frame * ticks, count)
+    even = rounded(frame * ticks, count)
+    near =
+      shots.filter(shot => count * second <= 100_000 * ticks and (shot.time - even).abs() <= 1000)
+    time = near.min_by(shot => ((shot.time - even).abs(), -shot.time))?.time else even
     if shots.all(shot => shot.time < time) { return times }
     if time >= first { times.push(time) }
     frame += 1

@@ -115,6 +115,17 @@ pub proof fn times_are_inside(schedule: Schedule, index: Int) {
   }
 }
 
+// At up to 100,000 a second, a new frame that's within a microsecond of an old one is exactly on
+// one. The limits are written out here, so that a change to the code's can't change them too.
+pub proof fn never_just_misses(schedule: Schedule, index: Int, recorded: Time) {
+  require schedule.pace is :per_second(rate) and rate.numerator <= 100_000 * rate.denominator
+  require index >= 0 and schedule.old_times.has(recorded)
+
+  claim if schedule.due_time(index) is some(time) and -1000 <= time - recorded <= 1000 {
+    any exact in schedule.old_times { exact == time }
+  }
+}
+
 // The whole number that's nearest to a quotient. A half is rounded up.
 spec fn nearest(dividend: Int, divisor: Int) -> Int {
   require divisor >= 1

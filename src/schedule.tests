@@ -1,3 +1,4 @@
+import ./irregular { Shot, Start }
 import ./ratio { Term }
 
 fn ratio_of(text: Str) -> Ratio { Ratio.read(text) else panic("it's a ratio") }
@@ -43,6 +44,26 @@ test "96 frames a second meet those that were rounded from 24" (frame: i32) {
   old_times: List<Time> = [time_at_24(frame), time_at_24(Int(frame) + 1)]
   times = at_rate(old_times, "96")
   expect times.size == 5 and times[0] == old_times[0] and times[4] == old_times[1]
+}
+
+// An old time that's a little before or after an evenly spaced one. Ties are common, and so are
+// times that are within a nanosecond of being a microsecond away.
+type Beat = Int where 0 <= it <= 3
+type HalfMicroseconds = Int where -3 <= it <= 3
+type Nudge = Int where -1 <= it <= 1
+data NearMiss { beat: Beat, offset: HalfMicroseconds, nudge: Nudge }
+
+test "a rate snaps to old times as the model does" (misses: List<NearMiss>, start: Start) {
+  (count, ticks) = each((24, ticks_per_second), (1, 10_000), (100_001, ticks_per_second))
+  old_times = Set.of(misses.filter_map(miss => {
+    Time.of(start.time + miss.beat * ticks / count + 500 * miss.offset + miss.nudge)
+  }))
+    .keys()
+    .sorted()
+
+  shots = old_times.map(time => Shot { time, samples: [] })
+  expect at_rate(old_times, "{count * ticks_per_second}/{ticks}").map(time => Int(time))
+    == irregular.steady_times(shots, count, ticks)
 }
 
 test "frames that would be under a nanosecond apart are refused" {
