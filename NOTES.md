@@ -1,9 +1,6 @@
 # Notes
 
 ## Open questions about the spec
-- **Should `--fps` snap to a recorded time that's very near?** It doesn't. If times were recorded to
-  six places, as 0.041667 and 0.083333, `--fps 24` just misses them: a frame can show the whole numbers
-  of the one before, and the last can be left out. `--slow` isn't affected.
 - **Should a listing have to mark its end?** It has no mark, so `pack` accepts one that was cut short
   after a whole droplet, or inside its last value, as when a pipe's writer dies. A required last line
   would catch that, but would refuse the listings that exist.
@@ -17,6 +14,9 @@
 6. Without thinning, no droplet goes missing between two neighboring frames that both have it, and
    no frame has the same number twice.
 7. My recording is never overwritten, and a run that fails leaves no half-written cache.
+8. With `--fps` up to 100,000, no new frame is within a microsecond of a recorded one unless it falls
+   exactly on a recorded one.
+9. New times rise, and stay between the first recorded time and the last.
 
 ## Other rules
 - Droplets may come in any order within a frame, and frames may come in any order within a file.
@@ -27,10 +27,10 @@
 - A cache is refused if a recorded frame shows a droplet before its birth.
 - A droplet that one frame misses, though the frames on both sides have it, is absent from that frame
   alone. It blinks there as it did in the recording.
-- New frames lie between the first old frame and the last. The last is left out if no new time falls
-  on it, and with `--fps` so is the first. A recording that spans no new time gives no frames.
-- New times are rounded to the nearest nanosecond, and to the later one in a tie. A pace that would
-  put frames closer than that is refused.
+- The last old frame is left out if no new time falls on it or snaps to it, and with `--fps` so is the
+  first. A recording gives no frames if no new time is inside it or snaps to it.
+- New times are rounded to the nearest nanosecond, and to the later one in a tie, before any snap. A
+  pace that would put frames closer than that is refused.
 - A frame on an old one keeps the old order of droplets. One in a gap has the earlier frame's order,
   and then the droplets with new numbers.
 - A droplet that a frame lacks, though it was already born, appears right after that frame if the

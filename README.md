@@ -17,6 +17,11 @@ Build it with `stet build -o tmp/splash`, and then try:
 | `--fps N` | Instead, makes N evenly spaced frames for each simulated second, counting from time 0. |
 | `--keep FRACTION` | Keeps about this fraction of the droplets, and the same ones in every frame and every run. |
 
+With `--fps`, an evenly spaced time that's within 1 microsecond (1,000 ns or less) of a recorded time
+snaps to it, so times that were printed to six places still give their frames back. That includes a
+time just before the first recorded frame, or just after the last. Of several, it takes the nearest,
+and the later in a tie. Nothing snaps when N is above 100,000, or with `--slow`.
+
 Between two frames, a droplet follows a curve that fits its positions and velocities, and is exact
 for free fall. Its velocity and float attributes are blended, and its whole numbers keep their
 earlier values. One that's just been born, or is about to die, moves in a straight line. Only two
@@ -53,8 +58,11 @@ run never does, though no sum, index or conversion in [src/cache.stet](src/cache
   describes. That shares the program's formulas for motion and blending, which are only tested.
 
 **Times**
-- Each new time is the exact one for its pace, rounded to the nearest nanosecond. New times rise,
-  and stay between the first old time and the last.
+- Each new time is the exact one for its pace, rounded to the nearest nanosecond, and with `--fps`
+  then snapped as above. New times rise, and stay between the first old time and the last.
+- With `--fps` up to 100,000, no new frame is within a microsecond of an old one unless it's exactly
+  on an old one. An old time that's within a microsecond of an evenly spaced one gets its frame, unless
+  another that's at least as near does.
 - A `retime` that succeeds takes in every frame that was found in the cache, in order of time. It
   encodes one frame for each new time, in order, and no others. Each is a copy of an old frame, or is
   made as above from the two around it.

@@ -150,6 +150,7 @@ fn write_frames_up_to(take frame: Frame, edit retimer: Retimer, add: fn([u8]) fa
   claim identical(retimer.schedule, old retimer.schedule)
   claim if succeeds { identical(retimer.previous, some(old frame)) }
 
+  // allow(slow-guard): the check is one binary search, and only for the first frame.
   retimer.add(frame, made => add(cache.encode_frame(made)))
 }
 

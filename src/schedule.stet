@@ -1,5 +1,6 @@
 // Chooses the times of the new frames. Each is worked out exactly from its index and then rounded
-// to a nanosecond, so that no error builds up, however long the recording is.
+// to a nanosecond, so that no error builds up, however long the recording is. At a steady rate, it
+// then snaps to an old time that's very near, since the old times may have been rounded too.
 import ./frames { Time, ticks_per_second }
 import ./ratio { Ratio }
 
@@ -9,11 +10,21 @@ pub type Pace =
   | slowed(Ratio)      // this many new frames for each old one
   | per_second(Ratio)  // this many new frames for each second of the simulation
 
+const snap_ticks = 1000
+const max_snapping_rate = 100_000
+
 // The new frames would be less than a nanosecond apart, so some might have the same time.
 pub type TooFine {}
 
 pub type Schedule { old_times: List<Time>, pace: Pace }
+  claim are_rising(@old_times)
   claim can_divide(@old_times, @pace)
+
+spec fn are_rising(times: [Time]) -> Bool {
+  every i in 0..times.size {
+    every j in 0..i { times[j] < times[i] }
+  }
+}
 
 spec fn can_divide(old_times: [Time], pace: Pace) -> Bool {
   match pace {
@@ -55,11 +66,11 @@ pub fn Schedule.time_of(self, index: Size) -> Time? {
 
   match @pace {
     :slowed(factor) => slowed_time(@old_times, factor, index)
-    :per_second(rate) => time_at_rate(try @old_times.first(), try @old_times.last(), rate, index)
+    :per_second(rate) => time_at_rate(@old_times, rate, index)
   }
 }
 
-// A new frame's exact time, rounded to the nearest nanosecond.
+// A new frame's exact time, rounded to the nearest nanosecond, and at a steady rate then snapped.
 pub spec fn Schedule.due_time(self, index: Int) -> Int? {
   opaque
 
@@ -69,10 +80,7 @@ pub spec fn Schedule.due_time(self, index: Int) -> Int? {
       if not is_inside(@old_times, factor, position) { return none }
       nearest(scaled_time(@old_times, factor, position), factor.numerator)
     }
-    :per_second(rate) => {
-      time = rate_time(rate, first_frame_from(try @old_times.first(), rate) + index)
-      if time <= try @old_times.last() { time } else { none }
-    }
+    :per_second(rate) => steady_time(@old_times, rate, index)
   }
 }
 
@@ -89,7 +97,7 @@ pub proof fn times_rise(schedule: Schedule, index: Int) {
       slowed_times_rise(schedule.old_times, factor, index)
     }
     :per_second(rate) => if schedule.old_times.first() is some(first) {
-      rate_times_rise(rate, first_frame_from(first, rate) + index)
+      rate_times_rise(rate, first_frame_from(first - snap_reach(rate), rate) + index)
     }
   }
 }
@@ -124,6 +132,19 @@ pub proof fn never_just_misses(schedule: Schedule, index: Int, recorded: Time) {
   claim if schedule.due_time(index) is some(time) and -1000 <= time - recorded <= 1000 {
     any exact in schedule.old_times { exact == time }
   }
+}
+
+// An old frame that's within a microsecond of an evenly spaced time isn't lost, even if it's the
+// first or the last. Only another that's as near can take its place.
+pub proof fn loses_no_near_frame(schedule: Schedule, rate: Ratio, frame: Int, recorded: Time) {
+  require schedule.pace == :per_second(rate) and rate.numerator <= 100_000 * rate.denominator
+  require schedule.old_times.has(recorded) and distance(recorded, rate_time(rate, frame)) <= 1000
+
+  spec index = frame - first_frame_from(schedule.old_times[0] - 1000, rate)
+  claim index >= 0
+  claim schedule.due_time(index) is some(time)
+    and (any exact in schedule.old_times { exact == time })
+    and is_preferred(time, recorded, rate_time(rate, frame))
 }
 
 // The whole number that's nearest to a quotient. A half is rounded up.
@@ -181,25 +202,80 @@ spec fn rate_time(rate: Ratio, frame: Int) -> Int {
 }
 
 // The first frame at this rate that isn't before `start`.
-spec fn first_frame_from(start: Time, rate: Ratio) -> Int {
+spec fn first_frame_from(start: Int, rate: Ratio) -> Int {
   claim rate_time(rate, result - 1) < start <= rate_time(rate, result)
 
   period = 2 * ticks_per_second * rate.denominator
   ((2 * start - 1) * rate.numerator + period - 1).floor_div(period)
 }
 
+// An evenly spaced time counts if it's inside the recording, or near enough to snap to either end.
+spec fn steady_time(old_times: [Time], rate: Ratio, index: Int) -> Int? {
+  (first, last, reach) = (try old_times.first(), try old_times.last(), snap_reach(rate))
+  time = rate_time(rate, first_frame_from(first - reach, rate) + index)
+  if time <= last + reach { snapped(old_times, time, reach) } else { none }
+}
+
+// How far a new time may move to fall on an old one.
+fn snap_reach(rate: Ratio) -> Int {
+  claim result == if rate.numerator <= 100_000 * rate.denominator { 1000 } else { 0 }
+
+  if rate.numerator <= i128(max_snapping_rate) * rate.denominator { snap_ticks } else { 0 }
+}
+
+spec fn distance(a: Int, b: Int) -> Int { max(a - b, b - a) }
+
+// Whether one time is at least as near to `time` as another is, and isn't the earlier in a tie.
+spec fn is_preferred(one: Int, other: Int, time: Int) -> Bool {
+  distance(one, time) < distance(other, time)
+    or (distance(one, time) == distance(other, time) and one >= other)
+}
+
+// The nearest old time that's within reach, or `time` itself if there's none.
+spec fn snapped(old_times: [Time], time: Int, reach: Int) -> Int {
+  claim if any recorded in old_times { distance(recorded, time) <= reach } {
+    (any recorded in old_times { recorded == result })
+      and every recorded in old_times { is_preferred(result, recorded, time) }
+  } else {
+    result == time
+  }
+
+  last = old_times.last() else return time
+  rest = old_times[..old_times.size - 1]
+  is_chosen = distance(last, time) <= reach
+    and every other in rest { is_preferred(last, other, time) }
+  if is_chosen { last } else { snapped(rest, time, reach) }
+}
+
 // The frames are counted from time 0 and not from `first`, which may have been rounded itself. That
 // way, every fourth frame at 96 a second falls exactly on one that was recorded at 24.
-fn time_at_rate(first: Time, last: Time, rate: Ratio, index: Size) -> Time? {
-  spec due = rate_time(rate, first_frame_from(first, rate) + index)
-  claim (result is not none) == (due <= last)
-  claim if result is some(chosen) { chosen == due }
+fn time_at_rate(old_times: [Time], rate: Ratio, index: Size) -> Time? {
+  proved require are_rising(old_times)
+
+  claim result == steady_time(old_times, rate, index)
+
+  (first, last, reach) = (try old_times.first(), try old_times.last(), snap_reach(rate))
 
   // Frame n is at n * period / scale. Both are doubled so that adding half of `scale` is exact.
   period = 2 * i128(ticks_per_second) * rate.denominator
   half = i128(rate.numerator)
   scale = 2 * half
-  first_frame = (first * scale - half + period - 1).floor_div(period)  // This rounds up.
+  first_frame = ((first - reach) * scale - half + period - 1).floor_div(period)  // This rounds up.
   time = ((first_frame + index) * period + half).floor_div(scale)
-  if time <= last { Int(time) } else { none }
+  if time <= last + reach { snap(old_times, Int(time), reach) } else { none }
+}
+
+fn snap(old_times: [Time], time: Int, reach: Int) -> Int {
+  proved require are_rising(old_times)
+
+  claim result == snapped(old_times, time, reach)
+
+  next = old_times.partition_point(recorded => recorded < time)
+  closest = match (old_times.get(next - 1), old_times.get(next)) {
+    (some(earlier), some(later)) => if time - earlier < later - time { earlier } else { later }
+    (some(only), none) | (none, some(only)) => only
+    (none, none) => return time
+  }
+
+  if (closest - time).abs() <= reach { closest } else { time }
 }

@@ -29,7 +29,8 @@ test "slowing divides each gap, even if the gaps differ" {
 test "a recording may have one frame, or none" {
   expect slowed([5], "4") == [5] and slowed([], "4").is_empty()
   expect at_rate([0], "24") == [0]
-    and at_rate([5], "24").is_empty()
+    and at_rate([5], "24") == [5]
+    and at_rate([1001], "24").is_empty()
     and at_rate([], "24").is_empty()
 }
 
@@ -44,6 +45,13 @@ test "96 frames a second meet those that were rounded from 24" (frame: i32) {
   old_times: List<Time> = [time_at_24(frame), time_at_24(Int(frame) + 1)]
   times = at_rate(old_times, "96")
   expect times.size == 5 and times[0] == old_times[0] and times[4] == old_times[1]
+}
+
+test "a rate snaps to the nearest old time within a microsecond, and to the later in a tie" {
+  expect at_rate([1000, 18_999, 31_001, 39_000], "1e5") == [1000, 10_000, 20_000, 30_000, 39_000]
+  expect at_rate([1001, 18_999], "1e5") == [10_000]
+  expect at_rate([-900, -400, 401], "24") == [-400] and at_rate([-400, 400, 900], "24") == [400]
+  expect at_rate([1, 9999], "1e5") == [1, 9999] and at_rate([1, 9999], "100000.000000001") == []
 }
 
 // An old time that's a little before or after an evenly spaced one. Ties are common, and so are
@@ -88,5 +96,7 @@ test "the widest recording and the largest ratios don't overflow" {
   ratio = Ratio { numerator: each(1, large), denominator: larger }
   expect new_times(widest, :slowed(ratio)) == [-frames.max_time]
   expect new_times(widest, :per_second(ratio)).is_sorted()
+  expect at_rate([widest[0] + 1, widest[1] - 1], "1/4000000000")
+    == [widest[0] + 1, 0, widest[1] - 1]
   expect slowed(widest, "2") == [-frames.max_time, 0, frames.max_time]
 }

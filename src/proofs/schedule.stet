@@ -1,11 +1,11 @@
 // Why a schedule's times rise: their exact values are at least a nanosecond apart, so they can't
-// round to the same one.
+// round to the same one. Those that may snap are further apart than two snaps can move them.
 part of schedule
 
 proof fn rate_times_rise(rate: Ratio, frame: Int) {
   require is_divisible(ticks_per_second, rate)
 
-  claim rate_time(rate, frame) < rate_time(rate, frame + 1)
+  claim rate_time(rate, frame) + snap_reach(rate) < rate_time(rate, frame + 1) - snap_reach(rate)
 }
 
 proof fn slowed_times_rise(old_times: [Time], factor: Ratio, index: Int) {
