@@ -148,6 +148,16 @@ test "a listing with a mistake leaves the old output alone" with scenarios {
   })
 }
 
+const cut_short = "this line doesn't end in a newline, so the listing may have been cut short"
+
+test "a listing that's cut inside its last value is refused" with scenarios {
+  with_sample(() => {
+    write_file("cut.txt", "attributes id:int\nframe 0\n1 0  0 0 0  0 0 0  12")
+    expect run_command("pack cut.txt cut.splash") == failure(1, "cut.txt: line 3: {cut_short}")
+    expect read_file_bytes("cut.splash") is none
+  })
+}
+
 test "each kind of failure has its exit code" with scenarios {
   with_sample(() => {
     expect run_command("dump in.txt") == failure(1, "in.txt: at byte 0: this isn't a splash cache")
