@@ -158,6 +158,40 @@ test "a listing that's cut inside its last value is refused" with scenarios {
   })
 }
 
+// It has each kind of line and of line ending, a byte-order mark, and a letter that a cut can
+// split.
+const varied = "\u{feff}# größe\n\nattributes größe:float id:int\r\n \t\r\nframe 0.25\n"
+  + "1 0  0 0 0  0 0 0  1.5 1234 \r\nframe 0.255\n# end\n"
+
+test "a listing that's cut anywhere but after a newline is refused" with scenarios {
+  with_sample(() => {
+    before = read_file_bytes("in.splash")
+    for size in 1..varied.size {
+      cut = varied.bytes[..size]
+      if cut.ends_with("\n") { continue }
+      write_file("cut.txt", cut)
+      expect run_command("pack cut.txt in.splash")
+        == failure(1, "cut.txt: line {cut.split('\n').count()}: {cut_short}")
+      expect read_file_bytes("in.splash") == before
+    }
+  })
+}
+
+test "a listing may have a byte-order mark and either line ending" with scenarios {
+  with_packed(varied, () => {
+    expect run_command("dump in.splash").stdout
+      == "attributes größe:float id:int\nframe 0.25\n1 0  0 0 0  0 0 0  1.5 1234\nframe 0.255\n"
+  })
+}
+
+test "an empty listing has no line to be cut short" with scenarios {
+  with_sample(() => {
+    write_file("empty.txt", "")
+    expect run_command("pack empty.txt out.splash")
+      == failure(1, "empty.txt: line 1: a listing has to begin with an `attributes` line")
+  })
+}
+
 test "each kind of failure has its exit code" with scenarios {
   with_sample(() => {
     expect run_command("dump in.txt") == failure(1, "in.txt: at byte 0: this isn't a splash cache")

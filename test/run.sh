@@ -33,6 +33,12 @@ diff in.txt out
 cat in.txt | "$PROGRAM" pack /dev/stdin piped.splash
 cmp in.splash piped.splash
 
+# One whose writer dies inside a line is refused, and the output stays as it was.
+pack_cut() { head -c -2 in.txt | "$PROGRAM" pack /dev/stdin piped.splash; }
+expect_exit 1 pack_cut
+expect_text err "line 5: this line doesn't end in a newline"
+cmp in.splash piped.splash
+
 # The input is recognized under another name.
 ln -s in.txt link.txt
 expect_exit 2 "$PROGRAM" pack in.txt link.txt
