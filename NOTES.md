@@ -1,9 +1,7 @@
 # Notes
 
 ## Open questions about the spec
-- **Should a listing have to mark its end?** It has no mark, so `pack` accepts one that was cut short
-  after a whole droplet, or inside its last value, as when a pipe's writer dies. A required last line
-  would catch that, but would refuse the listings that exist.
+None.
 
 ## Rules that must always hold
 1. A droplet never appears before its birth.
@@ -43,6 +41,9 @@
   same fraction, or a larger one, removes nothing more.
 - A cache or a listing is refused if two frames have one time, or two droplets of a frame have one
   number. Times have to be within 4e9 seconds of 0, and a listing's times are never rounded.
+- A last line without a newline is reported in place of any other mistake in that line, even if it's a
+  comment, or has only spaces or a byte-order mark. A mistake that was found before it is reported
+  instead.
 - A cache has to be a regular file, since its frames are read out of order. A listing may be a pipe.
 - An output that already exists is replaced.
 - A run that gets no chance to clean up leaves a hidden file, `.OUTPUT.….saving~`, which the next save

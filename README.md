@@ -41,6 +41,9 @@ The binary cache is this project's own, and is described at the top of
 [demo/drops.txt](demo/drops.txt), and `dump` prints one in that form. Times are in seconds, with up
 to 9 decimal places. An extra attribute is a 32-bit `float` or a 64-bit `int`, so a color takes three.
 
+`pack` refuses a listing whose last line doesn't end in a newline, since it may have been cut short. A
+listing has no end mark, so a cut right after a newline can't be noticed.
+
 ## What's proved
 These hold for every input, in a run that doesn't panic or run out of memory. It isn't proved that a
 run never does, though no sum, index or conversion in [src/cache.stet](src/cache.stet) can fail.
@@ -95,8 +98,8 @@ run never does, though no sum, index or conversion in [src/cache.stet](src/cache
 - The formulas for motion and blending, and which numbers a fraction chooses.
 - The rest of the cache format: its attributes, its end, finding each frame's block, and that damage
   is noticed.
-- Reading and writing listings. The test of a name that's too long for a cache needs about 8 GB of
-  memory, so it's in slow/, and is run by hand.
+- Reading and writing listings, and refusing one that's cut inside a line. The test of a name that's
+  too long for a cache needs about 8 GB of memory, so it's in slow/, and is run by hand.
 - Turning `--slow` or `--fps` into a pace, and that the encoded blocks reach the output.
 - That a kill, a power cut or a failing disk leaves the old output or the new one, and that a link to
   the input is recognized as the input.

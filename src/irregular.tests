@@ -205,12 +205,12 @@ pub fn write(kinds: [Kind], shots: [Shot]) -> Text {
     }
   }
 
-  text
+  text + "\n"
 }
 
 pub fn parse(kinds: [Kind], text: Str) -> List<Shot>? {
   lines = text.lines()
-  if lines.first() != write(kinds, []) { return none }
+  if not text.starts_with(write(kinds, [])) { return none }
   var shots = List<Shot>()
   for line in lines[1..] {
     words = line.words().list()

@@ -6,10 +6,13 @@
 //   7 0.25  0 1 0  2 0 0  0.01 3
 //
 // A droplet's line has its number, birth, position and velocity, and then its extra attributes.
+// Every line ends in a newline.
 import ./frames { Attribute, Column, Droplet, Float, Frame, Identity, Kind, Name, Time }
 
 // How many values a droplet's line has before its extra attributes.
 const fixed_values = 8
+
+const byte_order_mark = "\u{feff}"
 
 pub data Mistake { line_number: Int, message: Text }
 
@@ -37,7 +40,8 @@ pub fn Parser.new() -> Parser { Parser {} }
 pub fn Parser.add_line(edit self, line: [u8]) -> Part? fails Mistake {
   @line_number += 1
   text = line.utf8() else fail @mistake("this isn't UTF-8")
-  words = text.words().list()
+  content = if @line_number == 1 { text.trim_prefix(byte_order_mark) } else { text }
+  words = content.words().list()
   first = try words.first()
   if first.starts_with("#") { return none }
 
@@ -65,6 +69,14 @@ pub fn Parser.finish(edit self) -> Frame? fails Mistake {
   }
 
   @finish_frame()
+}
+
+// The mistake of a last line that has no newline, which mustn't be added.
+pub fn Parser.next_line_is_cut(self) -> Mistake {
+  Mistake {
+    line_number: @line_number + 1,
+    message: "this line doesn't end in a newline, so the listing may have been cut short",
+  }
 }
 
 const no_attributes = "a listing has to begin with an `attributes` line"

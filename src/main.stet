@@ -159,7 +159,7 @@ fn pack(input: Path, output: Path) {
 
   var lines = io.reader(input), parser = listing.Parser.new()
   save_cache(input, output, add => {
-    while lines.read_line() is some(line) {
+    while read_whole_line(edit lines, parser) is some(line) {
       match parser.add_line(line) {
         some(:attributes(attributes)) => add(cache.encode_start(attributes))
         some(:frame(frame)) => add(cache.encode_frame(frame))
@@ -169,6 +169,15 @@ fn pack(input: Path, output: Path) {
 
     if parser.finish() is some(frame) { add(cache.encode_frame(frame)) }
   })
+}
+
+// A line's end is only known by its newline, since a pipe looks finished even if its writer died.
+fn read_whole_line(edit lines: io.Reader, parser: listing.Parser) -> List<u8>? {
+  start = lines.position()
+  line = try lines.read_until('\n')
+  has_newline = lines.position() - start > line.size
+  if not has_newline { fail parser.next_line_is_cut() }
+  line
 }
 
 fn dump(input: Path) {

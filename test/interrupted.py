@@ -27,8 +27,8 @@ subprocess.run([PROGRAM, "pack", "/dev/stdin", "in.splash"], input=LISTING, chec
 # These are small, but their frames are slow to read because they have so many attributes.
 names, times = [b"a%05d" % i for i in range(40_000)], range(200_000)
 with open("wide.txt", "wb") as file:
-    file.write(b"attributes" + b"".join(b" %s:int" % name for name in names))
-    file.writelines(b"\nframe %d" % at for at in times)
+    file.write(b"attributes" + b"".join(b" %s:int" % name for name in names) + b"\n")
+    file.writelines(b"frame %d\n" % at for at in times)
 with open("wide.splash", "wb") as file:
     file.write(b"SPLASH01" + block(b"ATTR", b"".join(b"\1\6\0\0\0" + name for name in names)))
     file.writelines(block(b"FRAM", struct.pack("<qQ", at, 0)) for at in times)
@@ -40,6 +40,7 @@ JOBS = {
     "reading, with nothing to write": ["retime", "wide.splash", "--slow", "1/1000000"],
     "packing a file": ["pack", "wide.txt"],
     "waiting for a pipe": ["pack", "/dev/stdin"],
+    "waiting for the rest of a line": ["pack", "/dev/stdin"],
 }
 
 
@@ -67,7 +68,7 @@ def start_saving(job, folder, ignored=None):
     return process
 
 
-# Ctrl-C also stops whatever writes to the pipe, and the listing then looks finished.
+# Ctrl-C also stops whatever writes to the pipe, and the listing then looks finished or cut.
 for case in itertools.product(JOBS, SIGNALS, [None, b"an old output"], [0, 0.02], [False, True]):
     job, sent, old_output, delay, closes_pipe = case
     folder = pathlib.Path(tempfile.mkdtemp(dir="."))
@@ -76,6 +77,8 @@ for case in itertools.product(JOBS, SIGNALS, [None, b"an old output"], [0, 0.02]
 
     before = contents(folder)
     with start_saving(JOBS[job], folder) as process:
+        if job == "waiting for the rest of a line":
+            process.stdin.write(b"2 0 0")
         time.sleep(delay)
         process.send_signal(sent)
         if closes_pipe:
