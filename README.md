@@ -74,7 +74,7 @@ run never does, though no sum, index or conversion in [src/cache.stet](src/cache
 - Without thinning, a new frame that has an old one's time is an exact copy of it.
 - A frame's block that's decoded and encoded again has the same bytes, checksum and all. Every frame
   that's encoded is accepted when it's decoded with its own attributes, and has every bit that it had.
-  This stops at the block: finding it in one file and adding it to another are only tested.
+  This stops at the block: finding it in a file is only tested.
 
 **Previews**
 - Thinning keeps exactly the droplets whose numbers are chosen, in order and with all their values.
@@ -85,6 +85,9 @@ run never does, though no sum, index or conversion in [src/cache.stet](src/cache
 **Files**
 - A file is only written by a save that's all or nothing, after a check that it isn't the file that
   was opened as the input.
+- In a `pack` or `retime` that succeeds, every block that's encoded is passed on to be written, once
+  and in order, whatever its size, and the cache's end comes last. The one line that then adds a block
+  to the save (`write_block` in [src/main.stet](src/main.stet)) is only tested.
 
 ## What's checked on every run
 - A recorded frame is refused if it has a droplet before its birth, or the same number twice. It's
@@ -100,7 +103,9 @@ run never does, though no sum, index or conversion in [src/cache.stet](src/cache
   is noticed.
 - Reading and writing listings, and refusing one that's cut inside a line. The test of a name that's
   too long for a cache needs about 8 GB of memory, so it's in slow/, and is run by hand.
-- Turning `--slow` or `--fps` into a pace, and that the encoded blocks reach the output.
+- Turning `--slow` or `--fps` into a pace.
+- That a block which is passed on to be written ends up in the file. Frames of a million droplets go
+  through `pack` and `retime`, and every byte of the output is checked.
 - That a kill, a power cut or a failing disk leaves the old output or the new one, and that a link to
   the input is recognized as the input.
 - That a run which a signal stops removes its unfinished output.

@@ -47,21 +47,42 @@ fn save_cache<E>(input: Path, output: Path, fill: fn(fn([u8]) fails io.Error) fa
   claim never uses files except [files.read, io.save_with]
   claim before io.save_with(path, _, _) { io.is_same_file(input, path) returned false }
 
+  // The end is written. The claims of `run` cover the blocks before it.
+  claim if succeeds { write_end returned _ }
+
   if io.is_same_file(input, output) { fail OutputIsInput {} }
 
   // A signal that wasn't caught would leave the unfinished file behind.
   (_, received) = sockets.until_signal([:int, :term, :hup], 5s, () => {
     io.save_with(output, add => {
       fill(bytes => {
+        claim if succeeds { write_block(bytes) returned _ }
+
         stop_if_interrupted(output)
-        add(bytes)
+        write_block(bytes, add)
       })
 
-      add(cache.encode_end())
+      write_end(add)
     })
   })
 
   if received is some(signal) { Signals.exit_with_signal(signal) }
+}
+
+fn write_end(add: fn([u8]) fails io.Error) {
+  claim if succeeds {
+    last cache.encode_end returned end and write_block(end) returned _
+  }
+
+  write_block(cache.encode_end(), add)
+}
+
+// A claim can't name `add`, so every block goes through here. What this does is only tested.
+fn write_block(bytes: [u8], add: fn([u8]) fails io.Error) { add(bytes) }
+
+// Whether these bytes are the block that was just encoded. The first has the signature before it.
+spec fn is_latest_block(bytes: [u8]) -> Bool {
+  last cache.block returned block and (bytes == block or bytes == cache.signature + block)
 }
 
 // A signal is only noticed at a wait.
@@ -189,6 +210,16 @@ fn dump(input: Path) {
 }
 
 fn run(command: Command) {
+  // Each block that's encoded is written once, before the next is encoded, and nothing else is.
+  claim before cache.block(_, _) { write_block.calls.size == cache.block.calls.size }
+  claim before write_block(bytes, _) { is_latest_block(bytes) }
+
+  // Nothing follows the end.
+  claim before cache.block(_, _) { cache.encode_end never called }
+  claim before write_block(_, _) {
+    after cache.encode_end returned _ { write_block never called }
+  }
+
   match command {
     :retime(input, output, options) => retime(input.path(), output.path(), options)
     :pack(input, output) => pack(input.path(), output.path())
