@@ -15,6 +15,7 @@ None.
 8. With `--fps` up to 100,000, no new frame is within a microsecond of a recorded one unless it falls
    exactly on a recorded one.
 9. New times rise, and stay between the first recorded time and the last.
+10. A `pack` or `retime` that succeeds leaves no frame out of its output, however large.
 
 ## Other rules
 - Droplets may come in any order within a frame, and frames may come in any order within a file.

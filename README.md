@@ -85,6 +85,9 @@ run never does, though no sum, index or conversion in [src/cache.stet](src/cache
 **Files**
 - A file is only written by a save that's all or nothing, after a check that it isn't the file that
   was opened as the input.
+- A `pack` that succeeds gives every line that it reads to the parser, up to the listing's end. Every
+  frame that the parser starts is encoded, once and in order, whatever its size. Telling which lines
+  start a frame or add a droplet, and reading their values, is only tested.
 - In a `pack` or `retime` that succeeds, every block that's encoded is passed on to be written, once
   and in order, whatever its size, and the cache's end comes last. The one line that then adds a block
   to the save (`write_block` in [src/main.stet](src/main.stet)) is only tested.

@@ -36,6 +36,11 @@ pub type Parser {
 
 pub fn Parser.new() -> Parser { Parser {} }
 
+// How many frames have been started, and not yet returned.
+pub spec fn Parser.open_frames(self) -> Int {
+  if @draft is none { 0 } else { 1 }
+}
+
 // Returns the part that this line completes, if there is one.
 pub fn Parser.add_line(edit self, line: [u8]) -> Part? fails Mistake {
   @line_number += 1
@@ -121,6 +126,12 @@ fn Parser.start_frame(edit self, words: [Str], take columns: List<Column>) {
 }
 
 fn Parser.finish_frame(edit self) -> Frame? {
+  claim if succeeds and old @draft is some(draft) {
+    result is some(frame)
+      and identical(frame.droplets, draft.droplets)
+      and identical(frame.columns, draft.columns)
+  }
+
   Draft { line_number, time, droplets, columns } = try @draft.take()
   Frame.checked(time, droplets, columns) catch flaw {
     fail Mistake { line_number, message: "in this frame, {flaw}" }
@@ -128,6 +139,12 @@ fn Parser.finish_frame(edit self) -> Frame? {
 }
 
 fn Parser.add_droplet(edit self, words: [Str]) {
+  claim if succeeds {
+    old @draft is some(earlier)
+      and @draft is some(later)
+      and later.droplets.size == earlier.droplets.size + 1
+  }
+
   line_number = @line_number
   edit draft = @draft else fail @mistake("expected `frame` and a time")
   expected = fixed_values + draft.columns.size

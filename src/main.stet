@@ -178,18 +178,50 @@ fn write_frames_up_to(take frame: Frame, edit retimer: Retimer, add: fn([u8]) fa
 fn pack(input: Path, output: Path) {
   claim before save_cache(protected, _, _) { last io.reader(protected) returned _ }
 
-  var lines = io.reader(input), parser = listing.Parser.new()
-  save_cache(input, output, add => {
-    while read_whole_line(edit lines, parser) is some(line) {
-      match parser.add_line(line) {
-        some(:attributes(attributes)) => add(cache.encode_start(attributes))
-        some(:frame(frame)) => add(cache.encode_frame(frame))
-        none => {}
-      }
-    }
+  claim if succeeds { write_listing returned _ }
+  claim never uses cache.encode_frame except [write_listing]
 
-    if parser.finish() is some(frame) { add(cache.encode_frame(frame)) }
-  })
+  var lines = io.reader(input)
+  save_cache(input, output, add => write_listing(edit lines, bytes => add(bytes)))
+}
+
+fn write_listing(edit lines: io.Reader, add: fn([u8]) fails io.Error) {
+  // The whole listing is read, and each line goes to the parser.
+  claim before listing.Parser.add_line(_, line) {
+    last io.Reader.read_until returned some(read) and line == read
+  }
+
+  claim if succeeds {
+    last io.Reader.read_until returned none
+      and listing.Parser.add_line.calls.size == io.Reader.read_until.calls.size - 1
+  }
+
+  // Every frame that the parser starts is encoded, once and in order, just as it was checked.
+  claim before cache.encode_frame(frame) {
+    last Frame.checked returned checked
+      and identical(frame, checked)
+      and cache.encode_frame.calls.size == Frame.checked.calls.size - 1
+  }
+
+  claim if succeeds {
+    cache.encode_frame.calls.size == listing.Parser.start_frame.calls.size
+  }
+
+  var parser = listing.Parser.new()
+  while read_whole_line(edit lines, parser) is some(line) {
+    invariant listing.Parser.add_line.calls.size == io.Reader.read_until.calls.size
+    invariant cache.encode_frame.calls.size == Frame.checked.calls.size
+    invariant cache.encode_frame.calls.size + parser.open_frames()
+      == listing.Parser.start_frame.calls.size
+
+    match parser.add_line(line) {
+      some(:attributes(attributes)) => add(cache.encode_start(attributes))
+      some(:frame(frame)) => add(cache.encode_frame(frame))
+      none => {}
+    }
+  }
+
+  if parser.finish() is some(frame) { add(cache.encode_frame(frame)) }
 }
 
 // A line's end is only known by its newline, since a pipe looks finished even if its writer died.
