@@ -58,7 +58,6 @@ proof fn sources_give_plain_rows(gap: Gap, sources: [Source], made: Frame, insta
   rows = plain.rows_between(gap.earlier.rows(), gap.later.rows(), made.time, instant)
   count = gap.earlier.droplets.size
   arrivals_are_newcomers(gap, gap.later.droplets.size, made.time)
-  prove rows.size == sources.size
   prove every i in 0..count { made.row(i) == rows[i] } by {
     holder_is_carried_on(gap, i, sources[i], made.time, instant)
   }

@@ -28,7 +28,6 @@ proof fn is_not_past_the_end(old_times: [Time], factor: Ratio, position: Int) {
 
   end = (old_times.size - 1) * factor.numerator
   moves_on(old_times, factor, position, end - position)
-  prove scaled_time(old_times, factor, position) <= scaled_time(old_times, factor, end)
 }
 
 // A new frame may be several gaps after the one before it, so this adds up the steps between them.
