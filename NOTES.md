@@ -16,6 +16,10 @@ None.
    exactly on a recorded one.
 9. New times rise, and stay between the first recorded time and the last.
 10. A `pack` or `retime` that succeeds leaves no frame out of its output, however large.
+11. An accepted curve gives exactly one frame for each of its numbers, at rising times inside the
+    recording.
+12. `plan` prints exactly the times that `retime` writes.
+13. My curve, like my recording, is never overwritten.
 
 ## Other rules
 - Droplets may come in any order within a frame, and frames may come in any order within a file.
@@ -26,8 +30,9 @@ None.
 - A cache is refused if a recorded frame shows a droplet before its birth.
 - A droplet that one frame misses, though the frames on both sides have it, is absent from that frame
   alone. It blinks there as it did in the recording.
-- The last old frame is left out if no new time falls on it or snaps to it, and with `--fps` so is the
-  first. A recording gives no frames if no new time is inside it or snaps to it.
+- The last old frame is left out if no new time falls on it or snaps to it, and with `--fps` or
+  `--curve` so is the first. With `--slow` or `--fps`, a recording gives no frames if no new time is
+  inside it or snaps to it.
 - New times are rounded to the nearest nanosecond, and to the later one in a tie, before any snap. A
   pace that would put frames closer than that is refused.
 - A frame on an old one keeps the old order of droplets. One in a gap has the earlier frame's order,
@@ -42,10 +47,18 @@ None.
   same fraction, or a larger one, removes nothing more.
 - A cache or a listing is refused if two frames have one time, or two droplets of a frame have one
   number. Times have to be within 4e9 seconds of 0, and a listing's times are never rounded.
+- A key's time has to be within 4e9 seconds of 0 too, once it's rounded. The limit of 10 microseconds
+  per frame, and the microsecond outside the recording, apply to the keys' rounded times, before any
+  ease or snap. So a step that `plan` prints may be as short as 8 microseconds.
+- A curve's numbers aren't stored in the cache. Its first frame is the first key's.
+- A curve with no keys is reported at the line after its last, as an empty listing is.
+- An output that's the curve's own file is refused before the curve or the cache is read.
+- `retime --curve` reads and checks every old frame, even one that the curve doesn't reach.
 - A last line without a newline is reported in place of any other mistake in that line, even if it's a
   comment, or has only spaces or a byte-order mark. A mistake that was found before it is reported
   instead.
-- A cache has to be a regular file, since its frames are read out of order. A listing may be a pipe.
+- A cache has to be a regular file, since its frames are read out of order. A listing or a curve may
+  be a pipe.
 - An output that already exists is replaced.
 - A run that gets no chance to clean up leaves a hidden file, `.OUTPUT.….saving~`, which the next save
   of that output removes. That's after `kill -9`, a crash, a power cut, a second Ctrl-C, or 5 s
