@@ -13,6 +13,25 @@ pub fn seconds_text(time: Time) -> Text { decimal.text(time, 9).without_trailing
 
 pub fn parse_seconds(text: Str) -> Time? { Time.of(try decimal.read(text, 9)) }
 
+// Reads what `parse_seconds` does, with any number of places. It rounds to the nearest nanosecond,
+// and to the later one in a tie.
+pub fn parse_rounded_seconds(text: Str) -> Time? {
+  written = try decimal.split(text)
+  (digits, scale) = written.significant()
+  if scale >= -9 { return parse_seconds(text) }
+
+  // `split` takes an exponent of any length, and `read` doesn't.
+  if text.bytes.find_in(exponent_marks) is some(at) { _ = try parse_seconds("0{text[at..]}") }
+
+  whole_digits = digits.size + scale + 9
+  if whole_digits < 0 { return 0 }
+  ticks = try Time.of(try "0{digits[..whole_digits]}".to_int())
+  rest = digits[whole_digits..]  // It doesn't end in a zero, so a tie is just "5".
+  Time.of(if written.is_negative { -ticks - Int(rest > "5") } else { ticks + Int(rest >= "5") })
+}
+
+const exponent_marks = ascii_set("eE")
+
 // A simulation reuses the numbers of dead droplets, so it takes both fields to tell droplets apart.
 pub data Identity { number: Int, birth: Time }
 
