@@ -8,17 +8,10 @@
 // A droplet's line has its number, birth, position and velocity, and then its extra attributes.
 // Every line ends in a newline.
 import ./frames { Attribute, Column, Droplet, Float, Frame, Identity, Kind, Name, Time }
+import ./text_lines { Mistake, not_a }
 
 // How many values a droplet's line has before its extra attributes.
 const fixed_values = 8
-
-const byte_order_mark = "\u{feff}"
-
-pub data Mistake { line_number: Int, message: Text }
-
-Mistake is Shown {
-  fn text(self) -> Text { "line {@line_number}: {@message}" }
-}
 
 // A finished part of a listing. The attributes come first, and only once.
 pub type Part = attributes(List<Attribute>) | frame(Frame)
@@ -28,7 +21,7 @@ type Draft { line_number: Int, time: Time, droplets: List<Droplet>, columns: Lis
 
 // Reads a listing a line at a time, and holds only one frame.
 pub type Parser {
-  line_number: Int = 0,
+  pub readonly line_number: Int = 0,
   attributes: List<Attribute>? = none,
   draft: Draft? = none,
   times: Set<Int> = Set(),
@@ -44,11 +37,8 @@ pub spec fn Parser.open_frames(self) -> Int {
 // Returns the part that this line completes, if there is one.
 pub fn Parser.add_line(edit self, line: [u8]) -> Part? fails Mistake {
   @line_number += 1
-  text = line.utf8() else fail @mistake("this isn't UTF-8")
-  content = if @line_number == 1 { text.trim_prefix(byte_order_mark) } else { text }
-  words = content.words().list()
+  words = text_lines.words_of(line, @line_number)
   first = try words.first()
-  if first.starts_with("#") { return none }
 
   attributes = @attributes else {
     declared = @parse_attributes(words)
@@ -74,14 +64,6 @@ pub fn Parser.finish(edit self) -> Frame? fails Mistake {
   }
 
   @finish_frame()
-}
-
-// The mistake of a last line that has no newline, which mustn't be added.
-pub fn Parser.next_line_is_cut(self) -> Mistake {
-  Mistake {
-    line_number: @line_number + 1,
-    message: "this line doesn't end in a newline, so the listing may have been cut short",
-  }
 }
 
 const no_attributes = "a listing has to begin with an `attributes` line"
@@ -180,10 +162,6 @@ fn parse_float(word: Str, line_number: Int) -> Float {
 fn parse_time(word: Str, line_number: Int) -> Time {
   frames.parse_seconds(word)
     else fail not_a("time within 4e9 seconds of 0, with up to 9 decimal places", word, line_number)
-}
-
-fn not_a(expected: Str, word: Str, line_number: Int) -> Mistake {
-  Mistake { line_number, message: "expected a {expected}, but found {word}" }
 }
 
 pub fn attributes_text(attributes: [Attribute]) -> Text {

@@ -11,6 +11,7 @@ import ./listing
 import ./ratio { Ratio }
 import ./retimer { Retimer, is_retimed }
 import ./schedule { Pace, Schedule }
+import ./text_lines
 import ./thinning { Fraction }
 
 // A cache is only ever saved whole, and never over the file that it's made from.
@@ -208,7 +209,7 @@ fn write_listing(edit lines: io.Reader, add: fn([u8]) fails io.Error) {
   }
 
   var parser = listing.Parser.new()
-  while read_whole_line(edit lines, parser) is some(line) {
+  while read_whole_line(edit lines, "listing", parser.line_number + 1) is some(line) {
     invariant listing.Parser.add_line.calls.size == io.Reader.read_until.calls.size
     invariant cache.encode_frame.calls.size == Frame.checked.calls.size
     invariant cache.encode_frame.calls.size + parser.open_frames()
@@ -225,11 +226,11 @@ fn write_listing(edit lines: io.Reader, add: fn([u8]) fails io.Error) {
 }
 
 // A line's end is only known by its newline, since a pipe looks finished even if its writer died.
-fn read_whole_line(edit lines: io.Reader, parser: listing.Parser) -> List<u8>? {
+fn read_whole_line(edit lines: io.Reader, kind_of_file: Str, line_number: Int) -> List<u8>? {
   start = lines.position()
   line = try lines.read_until('\n')
   has_newline = lines.position() - start > line.size
-  if not has_newline { fail parser.next_line_is_cut() }
+  if not has_newline { fail text_lines.cut_short(kind_of_file, line_number) }
   line
 }
 
@@ -277,7 +278,7 @@ fn main() -> u8 {
   command = cli.read<Command>("splash") catch e { return cli.report(e) }
   run(command) catch e {
     return match e {
-      listing.Mistake(mistake) => report(invalid_input, "{command.input_name()}: {mistake}")
+      text_lines.Mistake(mistake) => report(invalid_input, "{command.input_name()}: {mistake}")
       cache_file.Damage(damage) => report(invalid_input, "{command.input_name()}: {damage}")
       OutputIsInput(_) => report(invalid_command, "the output would overwrite the input")
       schedule.TooFine(_) => report(invalid_command, "the new frames would be under 1 ns apart")
