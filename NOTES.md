@@ -51,7 +51,6 @@ None.
   per frame, and the microsecond outside the recording, apply to the keys' rounded times, before any
   ease or snap. So a step that `plan` prints may be as short as 8 microseconds.
 - A curve's numbers aren't stored in the cache. Its first frame is the first key's.
-- A curve with no keys is reported at the line after its last, as an empty listing is.
 - An output that's the curve's own file is refused before the curve or the cache is read.
 - `retime --curve` reads and checks every old frame, even one that the curve doesn't reach.
 - A last line without a newline is reported in place of any other mistake in that line, even if it's a
