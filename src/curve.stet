@@ -97,3 +97,33 @@ fn check_neighbors(from: Key, to: Key) {
     )
   }
 }
+
+pub fn Curve.first_number(self) -> Number { @keys[0].number }
+
+// Returns the time that a frame shows, or none if the curve doesn't have that frame.
+pub fn Curve.time_at(self, number: Int) -> Int? {
+  at = @keys.partition_point(key => key.number <= number) - 1
+  from = try @keys.get(at)
+  to = @keys.get(at + 1) else return if number == from.number { from.time } else { none }
+
+  // Eases don't overlap, so at most one of them moves this frame.
+  if number - from.number < from.ease { return ease_through(@keys[at - 1], from, to, number) }
+  if to.number - number < to.ease { return ease_through(from, to, @keys[at + 2], number) }
+  from.time + round(i128(to.time - from.time) * (number - from.number), to.number - from.number)
+}
+
+// With speeds a and b before and after the key, a frame that's x after it is due
+// (b (E + x)² − a (E − x)²) / 4E later. On either side, that's its steady time plus
+// (b − a)(E − |x|)² / 4E. Both speeds are multiplied by both spans, so that they're whole.
+fn ease_through(before: Key, key: Key, after: Key, number: Number) -> Int {
+  (span_before, span_after) = (key.number - before.number, after.number - key.number)
+  a = i128(key.time - before.time) * span_after
+  b = i128(after.time - key.time) * span_before
+  (done, left) = (key.ease + (number - key.number), key.ease - (number - key.number))
+  key.time + round(b * done * done - a * left * left, 4 * key.ease * span_before * span_after)
+}
+
+// Divides to the nearest whole number, and to the larger in a tie.
+fn round(dividend: i128, divisor: Int) -> Int {
+  Int((2 * dividend + divisor).floor_div(2 * i128(divisor)))
+}

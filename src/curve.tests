@@ -1,3 +1,6 @@
+import ./irregular { Start }
+import ./ramps { Few, Legs }
+
 pub fn curve_of(text: Str) -> Curve {
   var keys = List<Key>()
   for i, line in text.lines() {
@@ -70,4 +73,39 @@ test "eases may touch, but not overlap, and the later key is reported" {
   expect complaint("0 0\n3 1 ease {each(4, Int.max_value())}\n20 3")
     .starts_with("line 2: the eases")
   expect complaint("0 0\n9 1 ease 4\n12 3").starts_with("line 3: the eases")
+}
+
+fn times_of(text: Str) -> List<Int> {
+  curve = curve_of(text)
+  var times = List<Int>()
+  while curve.time_at(curve.first_number() + times.size) is some(time) { times.push(time) }
+  expect curve.time_at(curve.first_number() - 1) is none
+  times
+}
+
+test "time advances steadily between keys, and a tie is rounded to the later nanosecond" {
+  expect times_of("7 0.5") == [500_000_000]
+  expect times_of("0 -20001e-9\n2 0\n4 20001e-9\n5 1")
+    == [-20_001, -10_000, 0, 10_001, 20_001, 1_000_000_000]
+}
+
+test "an ease changes the speed evenly, and moves its key's own frame" {
+  expect times_of("0 0\n3 240e-6 ease 2\n6 288e-6")
+    == [0, 80_000, 152_000, 208_000, 248_000, 272_000, 288_000]
+}
+
+test "a curve's times match the model" (first: Few, start: Start, legs: Legs) {
+  keys = ramps.draw(first, start.time, legs)
+  expect times_of(ramps.write(keys)) == ramps.times(keys)
+}
+
+test "the longest ease over the widest times doesn't overflow" {
+  curve = curve_of("0 -4e9\n500000 -3999999995 ease 500000\n1000000 4e9")
+  expect [0, 1, 500_000, 999_999, 1_000_000].map(number => curve.time_at(number) else 0) == [
+    -frames.max_time,
+    -frames.max_time + 8_010_000,
+    -1_999_999_997_500_000_000,
+    3_999_984_000_008_010_000,
+    frames.max_time,
+  ]
 }
