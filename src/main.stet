@@ -6,6 +6,7 @@ import system
 import tasks
 import ./cache
 import ./cache_file
+import ./curve { Curve, Key }
 import ./frames { Frame }
 import ./listing
 import ./ratio { Ratio }
@@ -24,23 +25,28 @@ type Command =
   | dump(cache: cli.File)                                // print a cache as a text listing
 
 data Retiming {
-  slow: Ratio?,     // make N new frames for each old one, such as 4, 2.5 or 10/3
-  fps: Ratio?,      // or make N evenly spaced frames for each simulated second
-  keep: Fraction?,  // keep this fraction of the droplets, the same ones in every frame
-} where slow is none or fps is none, "--slow and --fps can't be used together"
+  slow: Ratio?,      // make N new frames for each old one, such as 4, 2.5 or 10/3
+  fps: Ratio?,       // or make N evenly spaced frames for each simulated second
+  curve: cli.File?,  // or make the frames that this curve asks for
+  keep: Fraction?,   // keep this fraction of the droplets, the same ones in every frame
+}
+  where slow is none or fps is none, "--slow and --fps can't be used together",
+    curve is none or (slow is none and fps is none), "--curve can't be used with --slow or --fps"
 
 Command is cli.Cli
 
 Retiming is cli.Cli {
-  slow as "--slow N", fps as "--fps N", keep as "--keep FRACTION"
+  slow as "--slow N", fps as "--fps N", curve as "--curve CURVE", keep as "--keep FRACTION"
 }
 
+// The pace if there's no curve.
 fn Retiming.pace(self) -> Pace {
   if @fps is some(rate) { return :per_second(rate) }
   :slowed(@slow else Ratio { numerator: 1, denominator: 1 })
 }
 
 type OutputIsInput {}
+type OutputIsCurve {}
 
 // Saves what `fill` adds, and then the block that ends a cache. If it fails or a signal stops it,
 // nothing is changed. A `fill` that computes for long between adds calls `stop_if_interrupted`.
@@ -110,10 +116,15 @@ fn retime(input: Path, output: Path, options: Retiming) {
 
   // There's one schedule, for the pace that was asked for and all of the recording's times.
   claim Schedule.new.calls.size <= 1
-  claim before Schedule.new(times, pace) {
-    pace == options.pace()
-      and last cache_file.Recording.times returned recorded
-      and times == recorded
+  claim before Schedule.new(times, _) {
+    last cache_file.Recording.times returned recorded and times == recorded
+  }
+
+  claim before Schedule.new(_, pace) {
+    match options.curve {
+      none => pace == options.pace()
+      some(file) => last read_curve(file.path()) returned keyed and pace == :along(keyed)
+    }
   }
 
   // Every frame that's encoded comes from a retimer that follows that schedule, and has counted it.
@@ -135,9 +146,13 @@ fn retime(input: Path, output: Path, options: Retiming) {
       and write_frames_up_to.calls.size == recorded.size
   }
 
+  curve_file = options.curve?.path()
+  if curve_file is some(path) and io.is_same_file(path, output) { fail OutputIsCurve {} }
+
+  pace: Pace = if curve_file is some(path) { :along(read_curve(path)) } else { options.pace() }
   recording = cache_file.open(input)
   old_times = recording.times()
-  var retimer = Retimer(Schedule(old_times, options.pace()))
+  var retimer = Retimer(Schedule(old_times, pace))
   save_cache(input, output, add => {
     add(cache.encode_start(recording.attributes))
     recording.each_frame(frame => {
@@ -225,6 +240,16 @@ fn write_listing(edit lines: io.Reader, add: fn([u8]) fails io.Error) {
   if parser.finish() is some(frame) { add(cache.encode_frame(frame)) }
 }
 
+fn read_curve(path: Path) -> Curve {
+  var lines = io.reader(path), keys = List<Key>(), line_number = 1
+  while read_whole_line(edit lines, "curve", line_number) is some(line) {
+    if curve.parse_key(line, line_number) is some(key) { keys.push(key) }
+    line_number += 1
+  }
+
+  Curve(keys)
+}
+
 // A line's end is only known by its newline, since a pipe looks finished even if its writer died.
 fn read_whole_line(edit lines: io.Reader, kind_of_file: Str, line_number: Int) -> List<u8>? {
   start = lines.position()
@@ -266,6 +291,12 @@ fn Command.input_name(self) -> Str {
   }
 }
 
+// The listing or the curve, which is where a mistake in a line is.
+fn Command.text_name(self) -> Str {
+  if self is :retime(_, _, options) and options.curve is some(file) { return file.text() }
+  @input_name()
+}
+
 const invalid_input: u8 = 1
 const invalid_command: u8 = 2
 const file_failure: u8 = 3
@@ -278,9 +309,11 @@ fn main() -> u8 {
   command = cli.read<Command>("splash") catch e { return cli.report(e) }
   run(command) catch e {
     return match e {
-      text_lines.Mistake(mistake) => report(invalid_input, "{command.input_name()}: {mistake}")
+      text_lines.Mistake(mistake) => report(invalid_input, "{command.text_name()}: {mistake}")
+      curve.NoKeys(_) => report(invalid_input, "{command.text_name()}: the curve has no keys")
       cache_file.Damage(damage) => report(invalid_input, "{command.input_name()}: {damage}")
       OutputIsInput(_) => report(invalid_command, "the output would overwrite the input")
+      OutputIsCurve(_) => report(invalid_command, "the output would overwrite the curve")
       schedule.TooFine(_) => report(invalid_command, "the new frames would be under 1 ns apart")
       io.Error(error) if error.reason is :canceled => file_failure  // It ends by its signal.
       io.Error(error) => report(file_failure, "{error.unquoted()}")

@@ -5,6 +5,7 @@ import server/scenarios {
 }
 import ./irregular { Beat, Shot, Start }
 import ./model { Life }
+import ./ramps { Few, Legs }
 
 // Droplet 1 is thrown upward. Droplet 2 dies, and its number is reused at 0.5 s.
 const sample = """
@@ -420,5 +421,156 @@ test "--fps up to 100,000 snaps to the nearest frame within a microsecond" with 
       1 0  0 0 0  0 0 0  7
 
       """
+  })
+}
+
+// ## Curves
+
+const impact = """
+  attributes radius:float bounces:int
+  frame 0
+  1 0  0 0 0  1 0 0  0 0
+  frame 1
+  1 0  1 0 0  1 0 0  1 1
+  2 0.75  0 5 0  0 0 1  2 7
+  frame 2
+  2 0.75  0 5 1  0 0 1  2 8
+  1 0  2 0 0  1 0 0  2 2
+  frame 3
+  1 0  3 0 0  1 0 0  3 3
+  2 2.5  9 9 1  0 0 2  4 0
+  frame 4
+  1 0  4 0 0  1 0 0  4 4
+
+  """
+
+const ramp = "# Into slow motion at the impact.\n1001 0.5\n\n1003 2.5 ease 2\n1007 3.5\n"
+
+// Runs a test's commands on a machine that has the impact as in.splash, and the ramp as ramp.txt.
+fn with_ramp(scene: fn()) {
+  with_packed(impact, () => {
+    write_file("ramp.txt", ramp)
+    scene()
+  })
+}
+
+test "--curve ramps into slow motion" with scenarios {
+  with_ramp(() => {
+    expect run_command("retime in.splash out.splash --curve ramp.txt")
+      == CommandResult { stdout: "wrote 7 frames from 5\n" }
+    expect run_command("dump out.splash").stdout == """
+      attributes radius:float bounces:int
+      frame 0.5
+      1 0  0.5 0 0  1 0 0  0.5 0
+      frame 1.40625
+      1 0  1.40625 0 0  1 0 0  1.40625 1
+      2 0.75  0 5 0.40625  0 0 1  2 7
+      frame 2.125
+      2 0.75  0 5 1.125  0 0 1  2 8
+      1 0  2.125 0 0  1 0 0  2.125 2
+      frame 2.65625
+      2 2.5  9 9 0.3125  0 0 2  4 0
+      1 0  2.65625 0 0  1 0 0  2.65625 2
+      frame 3
+      1 0  3 0 0  1 0 0  3 3
+      2 2.5  9 9 1  0 0 2  4 0
+      frame 3.25
+      1 0  3.25 0 0  1 0 0  3.25 3
+      2 2.5  9 9 1.5  0 0 2  4 0
+      frame 3.5
+      1 0  3.5 0 0  1 0 0  3.5 3
+      2 2.5  9 9 2  0 0 2  4 0
+
+      """
+  })
+}
+
+const outside = "this key is outside the recording, which runs from 0 s to 4 s"
+
+const refused_curves: List<(Text, Text)> = [
+  ("1 0\n2 1\n6 1\n7 2\n", "line 3: time has to advance by at least 10 microseconds per frame"),
+  ("1 0\n5 4.000001001\n", "line 2: {outside}"),
+  ("# early\n1 -0.000001001\n5 4\n", "line 2: {outside}"),
+  ("1 0\n\n2 soon\n", "line 3: expected a time within 4e9 seconds of 0, but found soon"),
+  ("1 0\n5 1", "line 2: this line doesn't end in a newline, so the curve may have been cut short"),
+  ("1 0\n# ", "line 2: this line doesn't end in a newline, so the curve may have been cut short"),
+  ("", "the curve has no keys"),
+]
+
+test "a curve that's refused is named, and leaves the old output alone" with scenarios {
+  with_ramp(() => {
+    write_file("out.splash", "old")
+    for (text, message) in refused_curves {
+      write_file("bad.txt", text)
+      expect run_command("retime in.splash out.splash --curve bad.txt")
+        == failure(1, "bad.txt: {message}")
+      expect read_file_bytes("out.splash") == copy "old".bytes
+    }
+  })
+}
+
+test "every key is outside a recording with no frames" with scenarios {
+  with_packed("attributes\n", () => {
+    write_file("one.txt", "1 0\n")
+    expect run_command("retime in.splash out.splash --curve one.txt")
+      == failure(1, "one.txt: line 1: this key is outside the recording, which has no frames")
+  })
+}
+
+test "with --curve, each other kind of failure has its exit code" with scenarios {
+  with_ramp(() => {
+    for pace in ["--slow 1", "--fps 24"] {
+      expect run_command("retime in.splash out.splash --curve ramp.txt {pace}").exit_code == 2
+    }
+
+    // The second isn't a valid curve, but the command line's mistake comes first.
+    for name in ["ramp.txt", "in.txt"] {
+      expect run_command("retime in.splash ./{name} --curve {name}")
+        == failure(2, "the output would overwrite the curve")
+    }
+
+    expect run_command("retime in.splash in.splash --curve ramp.txt")
+      == failure(2, "the output would overwrite the input")
+    expect run_command("retime in.splash out.splash --curve missing")
+      == failure(3, "missing: no such file or folder")
+    expect run_command("retime in.txt out.splash --curve ramp.txt")
+      == failure(1, "in.txt: at byte 0: this isn't a splash cache")
+    expect read_file_bytes("ramp.txt") == copy ramp.bytes and read_file_bytes("out.splash") is none
+  })
+}
+
+test "whatever fails, --curve saves all of a cache or none of it" with scenarios {
+  with_ramp(() => {
+    _ = retimed("")
+    check_all_or_nothing("retime in.splash out.splash --curve ramp.txt", reads: ["dump out.splash"])
+  })
+}
+
+test "a whole run along a curve matches the model" (
+  kinds: Kinds,
+  start: Start,
+  beat: Beat,
+  first: Few,
+  legs: Legs,
+  seed: u64,
+) with scenarios {
+  var rng = random.new(seed)
+  recorded = irregular.record(kinds, start, beat, edit rng)
+  old_times = recorded.map(shot => shot.time)
+
+  // The curve starts at an old frame, and has as many of its legs as fit.
+  from = rng.choice(old_times.first_items(2)) else return
+  var fitting = List<ramps.Leg>()
+  for leg in legs {
+    fitting.push(leg)
+    if ramps.draw(first, from, fitting).any(key => ramps.is_outside(key, old_times)) {
+      _ = fitting.pop()
+    }
+  }
+
+  keys = ramps.draw(first, from, fitting)
+  with_packed(irregular.write(kinds, recorded), () => {
+    write_file("curve.txt", ramps.write(keys))
+    check_run(kinds, recorded, "--curve curve.txt", ramps.snapped_times(keys, old_times))
   })
 }

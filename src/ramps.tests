@@ -76,3 +76,14 @@ pub fn times(keys: [Key]) -> List<Int> {
     Int(time.above.floor_div(time.below)) + Int(2 * time.above.floor_mod(time.below) >= time.below)
   })
 }
+
+pub fn snapped_times(keys: [Key], recorded: [Int]) -> List<Int> {
+  times(keys).map(time => {
+    near = recorded.filter(other => (other - time).abs() <= 1000)
+    near.min_by(other => ((other - time).abs(), -other)) else time
+  })
+}
+
+pub fn is_outside(key: Key, recorded: [Int]) -> Bool {
+  recorded.all(time => key.time < time - 1000) or recorded.all(time => key.time > time + 1000)
+}

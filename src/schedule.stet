@@ -1,14 +1,18 @@
 // Chooses the times of the new frames. Each is worked out exactly from its index and then rounded
-// to a nanosecond, so that no error builds up, however long the recording is. At a steady rate, it
-// then snaps to an old time that's very near, since the old times may have been rounded too.
-import ./frames { Time, ticks_per_second }
+// to a nanosecond, so that no error builds up, however long the recording is. At a steady rate or
+// along a curve, it then snaps to an old time that's very near, since the old times may have been
+// rounded too.
+import ./curve { Curve, Key }
+import ./frames { Time, seconds_text, ticks_per_second }
 import ./ratio { Ratio }
+import ./text_lines { Mistake }
 
 part proofs/schedule
 
 pub type Pace =
   | slowed(Ratio)      // this many new frames for each old one
   | per_second(Ratio)  // this many new frames for each second of the simulation
+  | along(Curve)       // a new frame for each of this curve's numbers
 
 const snap_ticks = 1000
 const max_snapping_rate = 100_000
@@ -18,7 +22,7 @@ pub type TooFine {}
 
 pub type Schedule { old_times: List<Time>, pace: Pace }
   claim are_rising(@old_times)
-  claim can_divide(@old_times, @pace)
+  claim is_possible(@old_times, @pace)
 
 spec fn are_rising(times: [Time]) -> Bool {
   every i in 0..times.size {
@@ -26,24 +30,32 @@ spec fn are_rising(times: [Time]) -> Bool {
   }
 }
 
-spec fn can_divide(old_times: [Time], pace: Pace) -> Bool {
+spec fn is_possible(old_times: [Time], pace: Pace) -> Bool {
   match pace {
     :slowed(factor) => every i in 1..old_times.size {
       is_divisible(old_times[i] - old_times[i - 1], factor)
     }
     :per_second(rate) => is_divisible(ticks_per_second, rate)
+    :along(curve) => every key in curve.keys { is_nearly_inside(old_times, key.time) }
   }
+}
+
+spec fn is_nearly_inside(old_times: [Time], time: Int) -> Bool {
+  old_times.size >= 1 and old_times[0] - 1000 <= time <= old_times[old_times.size - 1] + 1000
 }
 
 spec fn is_divisible(ticks: Int, parts: Ratio) -> Bool {
   ticks * parts.denominator >= parts.numerator
 }
 
-pub fn Schedule.new(take old_times: List<Time>, pace: Pace) -> Schedule fails TooFine {
+pub fn Schedule.new(take old_times: List<Time>, take pace: Pace) -> Schedule
+    fails TooFine | Mistake {
   require every i in 1..old_times.size { old_times[i - 1] < old_times[i] }
 
-  claim succeeds == can_divide(old old_times, pace)
-  claim if succeeds { result.old_times == old old_times and result.pace == pace }
+  claim succeeds == is_possible(old old_times, old pace)
+  claim if succeeds {
+    result.old_times == old old_times and result.pace == old pace
+  }
 
   // A slowed recording divides each of its gaps, and a rate divides each second.
   match pace {
@@ -51,6 +63,7 @@ pub fn Schedule.new(take old_times: List<Time>, pace: Pace) -> Schedule fails To
       check_division(old_times[i] - old_times[i - 1], factor)
     }
     :per_second(rate) => check_division(ticks_per_second, rate)
+    :along(curve) => for key in curve.keys { check_inside(old_times, key) }
   }
 
   Schedule { old_times, pace }
@@ -60,17 +73,28 @@ fn check_division(ticks: Int, parts: Ratio) {
   if i128(ticks) * parts.denominator < parts.numerator { fail TooFine {} }
 }
 
-// Returns the time of a new frame, or none if it would come after the last old one.
+fn check_inside(old_times: [Time], key: Key) {
+  (some(first), some(last)) = (old_times.first(), old_times.last())
+    else fail key.mistake("this key is outside the recording, which has no frames")
+  if key.time < first - snap_ticks or key.time > last + snap_ticks {
+    extent = "from {seconds_text(first)} s to {seconds_text(last)} s"
+    fail key.mistake("this key is outside the recording, which runs {extent}")
+  }
+}
+
+// Returns the time of a new frame, or none if it would come after the last old one, or the last
+// key.
 pub fn Schedule.time_of(self, index: Size) -> Time? {
   claim result == @due_time(index)
 
   match @pace {
     :slowed(factor) => slowed_time(@old_times, factor, index)
     :per_second(rate) => time_at_rate(@old_times, rate, index)
+    :along(curve) => snap(@old_times, try curve.time_at(curve.first_number() + index), snap_ticks)
   }
 }
 
-// A new frame's exact time, rounded to the nearest nanosecond, and at a steady rate then snapped.
+// A new frame's exact time, rounded to the nearest nanosecond, and then snapped unless it's slowed.
 pub spec fn Schedule.due_time(self, index: Int) -> Int? {
   opaque
 
@@ -81,6 +105,7 @@ pub spec fn Schedule.due_time(self, index: Int) -> Int? {
       nearest(scaled_time(@old_times, factor, position), factor.numerator)
     }
     :per_second(rate) => steady_time(@old_times, rate, index)
+    :along(curve) => snapped(@old_times, try curve.time_at(curve.keys[0].number + index), 1000)
   }
 }
 
@@ -99,6 +124,7 @@ pub proof fn times_rise(schedule: Schedule, index: Int) {
     :per_second(rate) => if schedule.old_times.first() is some(first) {
       rate_times_rise(rate, first_frame_from(first - snap_reach(rate), rate) + index)
     }
+    :along(_) => {}
   }
 }
 
@@ -171,7 +197,7 @@ spec fn scaled_time(old_times: [Time], factor: Ratio, position: Int) -> Int {
 }
 
 fn slowed_time(old_times: [Time], factor: Ratio, index: Size) -> Time? {
-  proved require can_divide(old_times, :slowed(factor))
+  proved require is_possible(old_times, :slowed(factor))
 
   spec due = index * factor.denominator
   claim (result is not none) == is_inside(old_times, factor, due)

@@ -1,4 +1,5 @@
 import ./irregular { Shot, Start }
+import ./ramps { Legs }
 import ./ratio { Term }
 
 fn ratio_of(text: Str) -> Ratio { Ratio.read(text) else panic("it's a ratio") }
@@ -74,6 +75,45 @@ test "a rate snaps to old times as the model does" (misses: List<NearMiss>, star
     == irregular.steady_times(shots, count, ticks)
 }
 
+fn along(old_times: [Time], keys: Str) -> List<Time> {
+  new_times(old_times, :along(curve.curve_of(keys)))
+}
+
+test "a key may be a microsecond outside the recording, and no more" {
+  expect along([0, 18_000], "5 -1000e-9\n7 19000e-9") == [0, 9000, 18_000]
+  expect along([7], "0 {each(-993, 1007)}e-9") == [7]
+  expect along([7], "0 {each(-994, 1008)}e-9") fails Mistake { line_number: 1, .. }
+}
+
+test "a curve's frames may snap toward each other, and still rise" {
+  expect along([1000, 9000], "0 0\n1 10000e-9") == [1000, 9000]
+}
+
+data CurveMiss { frame: u8, offset: HalfMicroseconds, nudge: Nudge }
+
+test "a curve snaps to old times as the model does" (misses: List<CurveMiss>, legs: Legs) {
+  keys = ramps.draw(1001, -20_000, legs)
+  exact = ramps.times(keys)
+  old_times = Set.of(misses.filter_map(miss => {
+    Time.of(exact[miss.frame % exact.size] + 500 * miss.offset + miss.nudge)
+  }))
+    .keys()
+    .sorted()
+
+  recorded = old_times.map(time => Int(time))
+  if keys.any(key => ramps.is_outside(key, recorded)) {
+    expect along(old_times, ramps.write(keys)) fails Mistake { .. }
+  } else {
+    expect along(old_times, ramps.write(keys)).map(time => Int(time))
+      == ramps.snapped_times(keys, recorded)
+  }
+
+  wide: List<Time> = [-frames.max_time] + old_times + [frames.max_time]
+  chosen = along(wide, ramps.write(keys)).map(time => Int(time))
+  expect chosen == ramps.snapped_times(keys, recorded)
+  expect every i in 1..chosen.size { chosen[i] - chosen[i - 1] >= 8000 }
+}
+
 test "frames that would be under a nanosecond apart are refused" {
   expect slowed([0, 100, 104], "4").last() == 104
   expect slowed([0, 100, 104], "4.000000001") fails TooFine {}
@@ -81,8 +121,9 @@ test "frames that would be under a nanosecond apart are refused" {
   expect at_rate([0, 2], "1000000001") fails TooFine {}
 }
 
-test "new times rise, and stay inside the recording" (times: Set<Time>, pace: Pace) {
+test "new times rise, and stay inside the recording" (times: Set<Time>, ratio: Ratio) {
   old_times = times.keys().sorted()
+  pace: Pace = each(:slowed(ratio), :per_second(ratio))
   chosen = new_times(old_times, pace) catch TooFine {} { return }
   for i, time in chosen {
     expect old_times[0] <= time <= old_times[old_times.size - 1]

@@ -55,6 +55,23 @@ cmp in.splash piped.splash
 expect_exit 2 "$PROGRAM" pack /dev/stdin in.txt < in.txt
 expect_text in.txt 'attributes bounces:int'
 
+# A curve can come through a pipe, and is recognized under another name too.
+printf '1 0\n3 1\n' > curve.txt
+expect_exit 0 "$PROGRAM" retime in.splash slow.splash --slow 2
+cat curve.txt | "$PROGRAM" retime in.splash ramp.splash --curve /dev/stdin
+cmp slow.splash ramp.splash
+
+ln -s curve.txt soft.txt
+ln curve.txt hard.txt
+for name in soft.txt hard.txt; do
+  expect_exit 2 "$PROGRAM" retime in.splash "$name" --curve curve.txt
+  expect_exit 2 "$PROGRAM" retime in.splash curve.txt --curve "$name"
+done
+expect_exit 2 "$PROGRAM" retime in.splash curve.txt --curve /dev/stdin < curve.txt
+printf '1 0\n3 1\n' | cmp - curve.txt
+
+expect_exit 3 "$PROGRAM" retime in.splash ramp.splash --curve .
+
 expect_exit 3 "$PROGRAM" dump missing
 expect_text err 'no such file or folder'
 

@@ -9,7 +9,7 @@ proof fn rate_times_rise(rate: Ratio, frame: Int) {
 }
 
 proof fn slowed_times_rise(old_times: [Time], factor: Ratio, index: Int) {
-  require can_divide(old_times, :slowed(factor))
+  require is_possible(old_times, :slowed(factor))
   require index >= 0 and is_inside(old_times, factor, (index + 1) * factor.denominator)
 
   spec position = index * factor.denominator
@@ -21,7 +21,7 @@ proof fn slowed_times_rise(old_times: [Time], factor: Ratio, index: Int) {
 }
 
 proof fn is_not_past_the_end(old_times: [Time], factor: Ratio, position: Int) {
-  require can_divide(old_times, :slowed(factor)) and is_inside(old_times, factor, position)
+  require is_possible(old_times, :slowed(factor)) and is_inside(old_times, factor, position)
 
   claim old_times.last() is some(last)
     and nearest(scaled_time(old_times, factor, position), factor.numerator) <= last
@@ -32,7 +32,7 @@ proof fn is_not_past_the_end(old_times: [Time], factor: Ratio, position: Int) {
 
 // A new frame may be several gaps after the one before it, so this adds up the steps between them.
 proof fn moves_on(old_times: [Time], factor: Ratio, position: Int, steps: Int) {
-  require can_divide(old_times, :slowed(factor))
+  require is_possible(old_times, :slowed(factor))
   require position >= 0 and steps >= 0 and is_inside(old_times, factor, position + steps)
 
   claim (
