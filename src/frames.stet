@@ -8,8 +8,8 @@ pub const max_time = 4_000_000_000 * ticks_per_second
 // "exactly on an old frame" need no tolerance. The difference between any two fits in an Int.
 pub type Time = Int where -max_time <= it <= max_time
 
-// Writes a time in seconds, exactly.
-pub fn seconds_text(time: Time) -> Text { decimal.text(time, 9).without_trailing_zeros() }
+// Writes a time, or the difference between two, in seconds and exactly.
+pub fn seconds_text(ticks: Int) -> Text { decimal.text(ticks, 9).without_trailing_zeros() }
 
 pub fn parse_seconds(text: Str) -> Time? { Time.of(try decimal.read(text, 9)) }
 

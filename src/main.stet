@@ -9,6 +9,7 @@ import ./cache_file
 import ./curve { Curve, Key }
 import ./frames { Frame }
 import ./listing
+import ./plan
 import ./ratio { Ratio }
 import ./retimer { Retimer, is_retimed }
 import ./schedule { Pace, Schedule }
@@ -21,6 +22,7 @@ claim never uses files except [files.read, save_cache]
 // Slows or thins a recording of droplets.
 type Command =
   | retime(cache: cli.File, output: cli.File, Retiming)  // write a cache with frames at new times
+  | plan(cache: cli.File, curve: cli.File)               // print the frames that a curve would give
   | pack(listing: cli.File, output: cli.File)            // make a cache from a text listing
   | dump(cache: cli.File)                                // print a cache as a text listing
 
@@ -191,6 +193,19 @@ fn write_frames_up_to(take frame: Frame, edit retimer: Retimer, add: fn([u8]) fa
   retimer.add(frame, made => add(cache.encode_frame(made)))
 }
 
+fn print_plan(input: Path, curve_file: Path) {
+  keyed = read_curve(curve_file)
+  first_number = keyed.first_number()
+  planned = Schedule(cache_file.open(input).times(), :along(keyed))
+  io.with_stdout(add => {
+    var index = 0
+    while plan.entry_at(planned, first_number, index) is some(entry) {
+      add(entry.line())
+      index += 1
+    }
+  })
+}
+
 fn pack(input: Path, output: Path) {
   claim before save_cache(protected, _, _) { last io.reader(protected) returned _ }
 
@@ -280,6 +295,7 @@ fn run(command: Command) {
 
   match command {
     :retime(input, output, options) => retime(input.path(), output.path(), options)
+    :plan(input, curve_file) => print_plan(input.path(), curve_file.path())
     :pack(input, output) => pack(input.path(), output.path())
     :dump(input) => dump(input.path())
   }
@@ -287,14 +303,16 @@ fn run(command: Command) {
 
 fn Command.input_name(self) -> Str {
   match self {
-    :retime(input, _, _) | :pack(input, _) | :dump(input) => input.text()
+    :retime(input, _, _) | :plan(input, _) | :pack(input, _) | :dump(input) => input.text()
   }
 }
 
 // The listing or the curve, which is where a mistake in a line is.
 fn Command.text_name(self) -> Str {
-  if self is :retime(_, _, options) and options.curve is some(file) { return file.text() }
-  @input_name()
+  match self {
+    :retime(_, _, Retiming { curve: some(file), .. }) | :plan(_, file) => file.text()
+    else => @input_name()
+  }
 }
 
 const invalid_input: u8 = 1

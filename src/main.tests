@@ -505,6 +505,7 @@ test "a curve that's refused is named, and leaves the old output alone" with sce
       expect run_command("retime in.splash out.splash --curve bad.txt")
         == failure(1, "bad.txt: {message}")
       expect read_file_bytes("out.splash") == copy "old".bytes
+      expect run_command("plan in.splash bad.txt") == failure(1, "bad.txt: {message}")
     }
   })
 }
@@ -512,8 +513,9 @@ test "a curve that's refused is named, and leaves the old output alone" with sce
 test "every key is outside a recording with no frames" with scenarios {
   with_packed("attributes\n", () => {
     write_file("one.txt", "1 0\n")
-    expect run_command("retime in.splash out.splash --curve one.txt")
-      == failure(1, "one.txt: line 1: this key is outside the recording, which has no frames")
+    expect run_command(
+      each("retime in.splash out.splash --curve one.txt", "plan in.splash one.txt")
+    ) == failure(1, "one.txt: line 1: this key is outside the recording, which has no frames")
   })
 }
 
@@ -571,6 +573,81 @@ test "a whole run along a curve matches the model" (
   keys = ramps.draw(first, from, fitting)
   with_packed(irregular.write(kinds, recorded), () => {
     write_file("curve.txt", ramps.write(keys))
-    check_run(kinds, recorded, "--curve curve.txt", ramps.snapped_times(keys, old_times))
+    times = ramps.snapped_times(keys, old_times)
+    check_run(kinds, recorded, "--curve curve.txt", times)
+    expect run_command("plan in.splash curve.txt")
+      == CommandResult { stdout: ramps.plan(first, times, old_times) }
+  })
+}
+
+test "plan prints each frame's number, time and step" with scenarios {
+  with_ramp(() => {
+    expect run_command("plan in.splash ramp.txt") == CommandResult {
+      stdout: """
+        1001 0.5 0.90625
+        1002 1.40625 0.71875
+        1003 2.125 0.53125
+        1004 2.65625 0.34375
+        1005 3 0.25 recorded
+        1006 3.25 0.25
+        1007 3.5 0.25
+
+        """,
+    }
+
+    expect read_file_bytes("ramp.txt") == copy ramp.bytes
+  })
+}
+
+test "an exported curve snaps to frames that were recorded to six places" with scenarios {
+  six = "attributes\nframe 0.041667\nframe 0.083333\nframe 0.125\nframe 0.166667\nframe 0.208333\n"
+  with_packed(six, () => {
+    write_file(
+      "exported.txt",
+      """
+        0 0.041666666666666664
+        2 0.125 ease 1
+        5 0.14583333333333334 ease 2
+        7 0.20833333333333334
+
+        """,
+    )
+    expect run_command("plan in.splash exported.txt").stdout == """
+      0 0.041667 0.041666 recorded
+      1 0.083333 0.032986444 recorded
+      2 0.116319444 0.015625
+      3 0.131944444 0.009982639
+      4 0.141927083 0.016059028
+      5 0.157986111 0.022135416
+      6 0.180121527 0.028211473
+      7 0.208333 0.028211473 recorded
+
+      """
+  })
+}
+
+test "a lone frame's step is 0, and a step may be longer than any time" with scenarios {
+  with_packed("attributes\nframe -4e9\nframe 4e9\n", () => {
+    write_file("lone.txt", "1000000 -0.5\n")
+    expect run_command("plan in.splash lone.txt").stdout == "1000000 -0.5 0\n"
+    expect retimed("--curve lone.txt") == "attributes\nframe -0.5\n"
+
+    write_file("wide.txt", "0 -4e9\n1 4e9\n")
+    expect run_command("plan in.splash wide.txt").stdout
+      == "0 -4000000000 8000000000 recorded\n1 4000000000 8000000000 recorded\n"
+  })
+}
+
+test "plan reads no droplets, but says which file it can't use" with scenarios {
+  with_ramp(() => {
+    var damaged = read_file_bytes("in.splash") else panic("it was packed")
+    damaged[damaged.size - 30] ^= 1
+    write_file("damaged.splash", damaged)
+    expect run_command("plan damaged.splash ramp.txt") == run_command("plan in.splash ramp.txt")
+    expect run_command("retime damaged.splash out.splash --curve ramp.txt").exit_code == 1
+
+    expect run_command("plan in.txt ramp.txt")
+      == failure(1, "in.txt: at byte 0: this isn't a splash cache")
+    expect run_command("plan in.splash missing") == failure(3, "missing: no such file or folder")
   })
 }

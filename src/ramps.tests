@@ -87,3 +87,17 @@ pub fn snapped_times(keys: [Key], recorded: [Int]) -> List<Int> {
 pub fn is_outside(key: Key, recorded: [Int]) -> Bool {
   recorded.all(time => key.time < time - 1000) or recorded.all(time => key.time > time + 1000)
 }
+
+// What `plan` should print for frames at these times.
+pub fn plan(first_number: Int, new_times: [Int], recorded: [Int]) -> Text {
+  var text = "", step = 0
+  for i, time in new_times {
+    if i + 1 < new_times.size { step = new_times[i + 1] - time }
+    text.add("{first_number + i} {seconds(time)} {seconds(step)}")
+    text.add(if recorded.has(time) { " recorded\n" } else { "\n" })
+  }
+
+  text
+}
+
+fn seconds(ticks: Int) -> Text { decimal.text(ticks, 9).without_trailing_zeros() }

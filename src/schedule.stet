@@ -94,6 +94,10 @@ pub fn Schedule.time_of(self, index: Size) -> Time? {
   }
 }
 
+pub fn Schedule.is_recorded(self, time: Time) -> Bool {
+  @old_times.get(@old_times.partition_point(recorded => recorded < time)) == time
+}
+
 // A new frame's exact time, rounded to the nearest nanosecond, and then snapped unless it's slowed.
 pub spec fn Schedule.due_time(self, index: Int) -> Int? {
   opaque

@@ -60,6 +60,13 @@ printf '1 0\n3 1\n' > curve.txt
 expect_exit 0 "$PROGRAM" retime in.splash slow.splash --slow 2
 cat curve.txt | "$PROGRAM" retime in.splash ramp.splash --curve /dev/stdin
 cmp slow.splash ramp.splash
+cat curve.txt | "$PROGRAM" plan in.splash /dev/stdin > out
+printf '1 0 0.5 recorded\n2 0.5 0.5\n3 1 0.5 recorded\n' | diff - out
+
+mkfifo curve.fifo
+timeout 60 sh -c 'cat curve.txt > curve.fifo' &
+"$PROGRAM" plan in.splash curve.fifo | diff - out
+wait
 
 ln -s curve.txt soft.txt
 ln curve.txt hard.txt
@@ -79,6 +86,7 @@ expect_text err 'no such file or folder'
 onto_full_disk() { "$@" > /dev/full; }
 expect_exit 3 onto_full_disk "$PROGRAM" dump in.splash
 expect_text err 'standard output: the disk is full'
+expect_exit 3 onto_full_disk "$PROGRAM" plan in.splash curve.txt
 expect_exit 3 onto_full_disk "$PROGRAM" retime in.splash same.splash
 expect_text err 'standard output: the disk is full'
 cmp in.splash same.splash
