@@ -6,8 +6,10 @@
 //   1077 0.833333333333
 //
 // Each line is a key: a frame's number, its time, and perhaps how many frames to ease on each side.
-import ./frames { Time }
+import ./frames { Time, nearest }
 import ./text_lines { Mistake, not_a }
+
+part proofs/curve
 
 const min_ticks_per_frame = 10_000
 
@@ -102,6 +104,9 @@ pub fn Curve.first_number(self) -> Number { @keys[0].number }
 
 // Returns the time that a frame shows, or none if the curve doesn't have that frame.
 pub fn Curve.time_at(self, number: Int) -> Int? {
+  claim result == @due_time(number)
+
+  proof numbers_rise(@keys)
   at = @keys.partition_point(key => key.number <= number) - 1
   from = try @keys.get(at)
   to = @keys.get(at + 1) else return if number == from.number { from.time } else { none }
@@ -116,14 +121,170 @@ pub fn Curve.time_at(self, number: Int) -> Int? {
 // (b (E + x)² − a (E − x)²) / 4E later. On either side, that's its steady time plus
 // (b − a)(E − |x|)² / 4E. Both speeds are multiplied by both spans, so that they're whole.
 fn ease_through(before: Key, key: Key, after: Key, number: Number) -> Int {
+  proved require is_eased(before, key, after, number)
+
+  claim result == eased_time(before, key, after, number)
+
   (span_before, span_after) = (key.number - before.number, after.number - key.number)
   a = i128(key.time - before.time) * span_after
   b = i128(after.time - key.time) * span_before
   (done, left) = (key.ease + (number - key.number), key.ease - (number - key.number))
+  proof is_one_parabola(key.time, a, b, span_before * span_after, key.ease, number - key.number)
   key.time + round(b * done * done - a * left * left, 4 * key.ease * span_before * span_after)
 }
 
 // Divides to the nearest whole number, and to the larger in a tie.
 fn round(dividend: i128, divisor: Int) -> Int {
+  proved require divisor >= 1
+
+  claim result == nearest(dividend, divisor)
+
   Int((2 * dividend + divisor).floor_div(2 * i128(divisor)))
+}
+
+// ## What a curve means
+
+// A frame's exact time, rounded to the nearest nanosecond.
+pub spec fn Curve.due_time(self, number: Int) -> Int? {
+  opaque
+
+  if number > @keys[@keys.size - 1].number { return none }
+  at = try @keys.find_last_where(key => key.number <= number)
+  if at == @keys.size - 1 { return @keys[at].time }
+  (from, to) = (@keys[at], @keys[at + 1])
+  if number - from.number < from.ease { return eased_time(@keys[at - 1], from, to, number) }
+  if to.number - number < to.ease { return eased_time(from, to, @keys[at + 2], number) }
+  steady_time(from, to, number)
+}
+
+spec fn steady_time(from: Key, to: Key, number: Int) -> Int {
+  require from.number < to.number
+
+  nearest(
+    from.time * (to.number - number) + to.time * (number - from.number),
+    to.number - from.number,
+  )
+}
+
+// Whether a frame is in a key's ease, or at one of its ends.
+spec fn is_eased(before: Key, key: Key, after: Key, number: Int) -> Bool {
+  can_follow(before, key)
+    and can_follow(key, after)
+    and key.ease >= 1
+    and -key.ease <= number - key.number <= key.ease
+}
+
+spec fn eased_time(before: Key, key: Key, after: Key, number: Int) -> Int {
+  require is_eased(before, key, after, number)
+
+  scale = (key.number - before.number) * (after.number - key.number)
+  a = (key.time - before.time) * (after.number - key.number)
+  b = (after.time - key.time) * (key.number - before.number)
+  ease_formula(key.time, a, b, scale, key.ease, number - key.number)
+}
+
+// The steady time plus (b − a)(E − d)² / 4E, at x frames after a key. The speeds and `steady` are
+// multiplied by `scale`.
+spec fn ease_formula(time: Int, a: Int, b: Int, scale: Int, ease: Int, x: Int) -> Int {
+  require scale >= 1 and ease >= 1
+
+  (steady, d) = if x < 0 { (time * scale + a * x, -x) } else { (time * scale + b * x, x) }
+  nearest(4 * ease * steady + (b - a) * (ease - d) * (ease - d), 4 * ease * scale)
+}
+
+// There's a time for each number from the first key's to the last's, and for no other.
+pub proof fn has_each_number(curve: Curve, number: Int) {
+  claim (curve.due_time(number) is not none)
+    == (curve.keys[0].number <= number <= curve.keys[curve.keys.size - 1].number)
+
+  numbers_rise(curve.keys)
+}
+
+// Between two keys and outside their eases, time advances steadily. So a key that has no ease shows
+// its own time.
+pub proof fn is_steady_between_eases(curve: Curve, at: Int, number: Int) {
+  require 0 <= at < curve.keys.size - 1
+
+  spec from = curve.keys[at]
+  spec to = curve.keys[at + 1]
+
+  require from.number + from.ease <= number <= to.number - to.ease
+
+  claim curve.due_time(number) == steady_time(from, to, number)
+
+  numbers_rise(curve.keys)
+  if number == to.number {
+    finds_key(curve.keys, at + 1, number)
+    meets_keys(from, to)
+    if at + 2 < curve.keys.size { meets_keys(to, curve.keys[at + 2]) }
+  } else {
+    finds_key(curve.keys, at, number)
+  }
+}
+
+// Every frame of an ease has its eased time, whatever the other keys are.
+pub proof fn follows_each_ease(curve: Curve, at: Int, number: Int) {
+  require 1 <= at < curve.keys.size - 1
+
+  spec before = curve.keys[at - 1]
+  spec key = curve.keys[at]
+  spec after = curve.keys[at + 1]
+
+  require key.ease >= 1 and -key.ease <= number - key.number <= key.ease
+
+  claim curve.due_time(number) == eased_time(before, key, after, number)
+
+  numbers_rise(curve.keys)
+  if number == key.number - key.ease {
+    is_steady_between_eases(curve, at - 1, number)
+    starts_steadily(before, key, after)
+  } else if number == key.number + key.ease {
+    is_steady_between_eases(curve, at, number)
+    ends_steadily(before, key, after)
+  } else if number < key.number {
+    finds_key(curve.keys, at - 1, number)
+  } else {
+    finds_key(curve.keys, at, number)
+  }
+}
+
+// No ease holds or plays backward: each frame is at least 10 microseconds after the one before it.
+pub proof fn advances(curve: Curve, number: Int) {
+  require curve.keys[0].number <= number < curve.keys[curve.keys.size - 1].number
+
+  claim curve.due_time(number) is some(earlier)
+    and curve.due_time(number + 1) is some(later)
+    and later - earlier >= 10_000
+
+  keys = curve.keys
+  at = keys.find_last_where(key => key.number <= number) else return
+  (from, to) = (keys[at], keys[at + 1])
+  if number - from.number < from.ease {
+    follows_each_ease(curve, at, number)
+    follows_each_ease(curve, at, number + 1)
+    ease_advances(keys[at - 1], from, to, number)
+  } else if to.number - number <= to.ease {
+    follows_each_ease(curve, at + 1, number)
+    follows_each_ease(curve, at + 1, number + 1)
+    ease_advances(from, to, keys[at + 2], number)
+  } else {
+    is_steady_between_eases(curve, at, number)
+    is_steady_between_eases(curve, at, number + 1)
+    steady_advances(from, to, number)
+  }
+}
+
+// No ease overshoots the first key's time or the last's.
+pub proof fn stays_between_its_ends(curve: Curve, number: Int) {
+  claim if curve.due_time(number) is some(time) {
+    curve.keys[0].time <= time <= curve.keys[curve.keys.size - 1].time
+  }
+
+  (first, last) = (curve.keys[0], curve.keys[curve.keys.size - 1])
+  has_each_number(curve, number)
+  if first.number <= number <= last.number {
+    shows_its_ends(curve)
+    never_goes_back(curve, first.number, number)
+    never_goes_back(curve, number, last.number)
+  }
 }

@@ -8,6 +8,15 @@ pub const max_time = 4_000_000_000 * ticks_per_second
 // "exactly on an old frame" need no tolerance. The difference between any two fits in an Int.
 pub type Time = Int where -max_time <= it <= max_time
 
+// The whole number that's nearest to a quotient. A half is rounded up.
+pub spec fn nearest(dividend: Int, divisor: Int) -> Int {
+  require divisor >= 1
+
+  claim -divisor < 2 * (result * divisor - dividend) <= divisor
+
+  (2 * dividend + divisor).floor_div(2 * divisor)
+}
+
 // Writes a time, or the difference between two, in seconds and exactly.
 pub fn seconds_text(ticks: Int) -> Text { decimal.text(ticks, 9).without_trailing_zeros() }
 

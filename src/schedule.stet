@@ -3,7 +3,7 @@
 // along a curve, it then snaps to an old time that's very near, since the old times may have been
 // rounded too.
 import ./curve { Curve, Key }
-import ./frames { Time, seconds_text, ticks_per_second }
+import ./frames { Time, nearest, seconds_text, ticks_per_second }
 import ./ratio { Ratio }
 import ./text_lines { Mistake }
 
@@ -109,7 +109,7 @@ pub spec fn Schedule.due_time(self, index: Int) -> Int? {
       nearest(scaled_time(@old_times, factor, position), factor.numerator)
     }
     :per_second(rate) => steady_time(@old_times, rate, index)
-    :along(curve) => snapped(@old_times, try curve.time_at(curve.keys[0].number + index), 1000)
+    :along(curve) => snapped(@old_times, try curve.due_time(curve.keys[0].number + index), 1000)
   }
 }
 
@@ -175,15 +175,6 @@ pub proof fn loses_no_near_frame(schedule: Schedule, rate: Ratio, frame: Int, re
   claim schedule.due_time(index) is some(time)
     and (any exact in schedule.old_times { exact == time })
     and is_preferred(time, recorded, rate_time(rate, frame))
-}
-
-// The whole number that's nearest to a quotient. A half is rounded up.
-spec fn nearest(dividend: Int, divisor: Int) -> Int {
-  require divisor >= 1
-
-  claim -divisor < 2 * (result * divisor - dividend) <= divisor
-
-  (2 * dividend + divisor).floor_div(2 * divisor)
 }
 
 // A position counts `factor.numerator` steps for each gap of the recording.
