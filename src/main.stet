@@ -103,6 +103,11 @@ fn retime(input: Path, output: Path, options: Retiming) {
   // The file that's protected from the save is the recording.
   claim before save_cache(protected, _, _) { last cache_file.open(protected) returned _ }
 
+  // The curve is protected too.
+  claim before io.save_with(saved, _, _) {
+    options.curve is not some(file) or io.is_same_file(file.path(), saved) returned false
+  }
+
   // Each frame that's decoded goes to the retimer. It's thinned only if --keep says so.
   claim before write_frames_up_to(frame, _, _) {
     last cache.decode_frame returned recorded and match options.keep {
@@ -194,16 +199,47 @@ fn write_frames_up_to(take frame: Frame, edit retimer: Retimer, add: fn([u8]) fa
 }
 
 fn print_plan(input: Path, curve_file: Path) {
+  claim never uses files except [files.read]
+
+  // The schedule is made just as `retime` makes it.
+  claim before Schedule.new(times, pace) {
+    last cache_file.open(input) returned _
+      and last cache_file.Recording.times returned recorded
+      and times == recorded
+      and last read_curve(curve_file) returned keyed
+      and pace == :along(keyed)
+  }
+
+  claim before write_plan(followed, first, _) {
+    last Schedule.new returned made
+      and identical(followed, made)
+      and last read_curve returned keyed
+      and first == keyed.keys[0].number
+  }
+
+  claim if succeeds { write_plan returned _ }
+
   keyed = read_curve(curve_file)
   first_number = keyed.first_number()
   planned = Schedule(cache_file.open(input).times(), :along(keyed))
-  io.with_stdout(add => {
-    var index = 0
-    while plan.entry_at(planned, first_number, index) is some(entry) {
-      add(entry.line())
-      index += 1
-    }
-  })
+  io.with_stdout(add => write_plan(planned, first_number, bytes => add(bytes)))
+}
+
+// Each frame gets one line, in order. How a line is written is only tested.
+fn write_plan(planned: Schedule, first_number: Int, add: fn([u8]) fails io.Error) {
+  claim before plan.Entry.line(entry) {
+    plan.is_planned(entry, planned, first_number, plan.Entry.line.calls.size)
+  }
+
+  claim if succeeds { planned.due_time(plan.Entry.line.calls.size) is none }
+
+  var index = 0
+  while plan.entry_at(planned, first_number, index) is some(entry) {
+    invariant index == plan.Entry.line.calls.size
+
+    add(entry.line())
+    index += 1
+  }
 }
 
 fn pack(input: Path, output: Path) {

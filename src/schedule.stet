@@ -95,7 +95,13 @@ pub fn Schedule.time_of(self, index: Size) -> Time? {
 }
 
 pub fn Schedule.is_recorded(self, time: Time) -> Bool {
+  claim result == @has_old_time(time)
+
   @old_times.get(@old_times.partition_point(recorded => recorded < time)) == time
+}
+
+pub spec fn Schedule.has_old_time(self, time: Int) -> Bool {
+  any recorded in @old_times { recorded == time }
 }
 
 // A new frame's exact time, rounded to the nearest nanosecond, and then snapped unless it's slowed.
@@ -128,7 +134,11 @@ pub proof fn times_rise(schedule: Schedule, index: Int) {
     :per_second(rate) => if schedule.old_times.first() is some(first) {
       rate_times_rise(rate, first_frame_from(first - snap_reach(rate), rate) + index)
     }
-    :along(_) => {}
+    :along(keyed) => {
+      number = keyed.keys[0].number + index
+      curve.has_each_number(keyed, number + 1)
+      if keyed.due_time(number + 1) is not none { curve.advances(keyed, number) }
+    }
   }
 }
 
@@ -151,12 +161,28 @@ pub proof fn times_are_inside(schedule: Schedule, index: Int) {
       and is_inside(schedule.old_times, factor, index * factor.denominator) {
     is_not_past_the_end(schedule.old_times, factor, index * factor.denominator)
   }
+
+  if schedule.pace is :along(keyed) {
+    curve.stays_between_its_ends(keyed, keyed.keys[0].number + index)
+  }
 }
 
-// At up to 100,000 a second, a new frame that's within a microsecond of an old one is exactly on
-// one. The limits are written out here, so that a change to the code's can't change them too.
+// A curve gives one frame for each number from its first key's to its last's, and no others.
+pub proof fn has_a_frame_for_each_number(schedule: Schedule, keyed: Curve, index: Int) {
+  require schedule.pace == :along(keyed) and index >= 0
+
+  spec number = keyed.keys[0].number + index
+  claim (schedule.due_time(index) is not none) == (number <= keyed.keys[keyed.keys.size - 1].number)
+
+  curve.has_each_number(keyed, number)
+}
+
+// Along a curve, or at up to 100,000 a second, a new frame that's within a microsecond of an old
+// one is exactly on one. The limits are written out here, so that a change to the code's can't
+// change them too.
 pub proof fn never_just_misses(schedule: Schedule, index: Int, recorded: Time) {
-  require schedule.pace is :per_second(rate) and rate.numerator <= 100_000 * rate.denominator
+  require schedule.pace is :along(_)
+    or (schedule.pace is :per_second(rate) and rate.numerator <= 100_000 * rate.denominator)
   require index >= 0 and schedule.old_times.has(recorded)
 
   claim if schedule.due_time(index) is some(time) and -1000 <= time - recorded <= 1000 {
