@@ -105,6 +105,7 @@ pub fn Curve.first_number(self) -> Number { @keys[0].number }
 // Returns the time that a frame shows, or none if the curve doesn't have that frame.
 pub fn Curve.time_at(self, number: Int) -> Int? {
   claim result == @due_time(number)
+  claim never panics
 
   proof numbers_rise(@keys)
   at = @keys.partition_point(key => key.number <= number) - 1
@@ -114,6 +115,12 @@ pub fn Curve.time_at(self, number: Int) -> Int? {
   // Eases don't overlap, so at most one of them moves this frame.
   if number - from.number < from.ease { return ease_through(@keys[at - 1], from, to, number) }
   if to.number - number < to.ease { return ease_through(from, to, @keys[at + 2], number) }
+  proof rounds_between(
+    (to.time - from.time) * (number - from.number),
+    to.number - from.number,
+    0,
+    to.time - from.time,
+  )
   from.time + round(i128(to.time - from.time) * (number - from.number), to.number - from.number)
 }
 
@@ -124,20 +131,31 @@ fn ease_through(before: Key, key: Key, after: Key, number: Number) -> Int {
   proved require is_eased(before, key, after, number)
 
   claim result == eased_time(before, key, after, number)
+  claim never panics
 
   (span_before, span_after) = (key.number - before.number, after.number - key.number)
   a = i128(key.time - before.time) * span_after
   b = i128(after.time - key.time) * span_before
   (done, left) = (key.ease + (number - key.number), key.ease - (number - key.number))
   proof is_one_parabola(key.time, a, b, span_before * span_after, key.ease, number - key.number)
+  proof is_small(key.time - before.time, span_before, span_after, key.ease, left)
+  proof is_small(after.time - key.time, span_after, span_before, key.ease, done)
+  proof rounds_between(
+    b * done * done - a * left * left,
+    4 * key.ease * span_before * span_after,
+    before.time - key.time,
+    after.time - key.time,
+  )
   key.time + round(b * done * done - a * left * left, 4 * key.ease * span_before * span_after)
 }
 
 // Divides to the nearest whole number, and to the larger in a tie.
 fn round(dividend: i128, divisor: Int) -> Int {
   proved require divisor >= 1
+    and -2 * frames.max_time <= nearest(dividend, divisor) <= 2 * frames.max_time
 
   claim result == nearest(dividend, divisor)
+  claim never panics
 
   Int((2 * dividend + divisor).floor_div(2 * i128(divisor)))
 }

@@ -144,3 +144,24 @@ proof fn keeps_distance(earlier: Int, later: Int, divisor: Int) {
 
   claim nearest(later, divisor) - nearest(earlier, divisor) >= 10_000
 }
+
+// ## Why nothing overflows
+
+// Each half of an ease's parabola is no more than the time between its two keys.
+proof fn is_small(ticks: Int, span: Int, other_span: Int, ease: Int, side: Int) {
+  require 0 <= ticks <= 2 * frames.max_time and 1 <= other_span <= 1_000_000
+  require 1 <= ease <= span <= 1_000_000 and 0 <= side <= 2 * ease
+
+  claim 0 <= ticks * other_span * side <= ticks * other_span * side * side
+  claim ticks * other_span * side * side <= ticks * (4 * ease * span * other_span)
+  claim 4 * ease * span * other_span <= 4_000_000_000_000_000_000
+  claim ticks * (4 * ease * span * other_span) <= 8_000_000_000_000_000_000 * frames.max_time
+
+  prove side * side <= 4 * ease * span
+}
+
+proof fn rounds_between(dividend: Int, divisor: Int, low: Int, high: Int) {
+  require divisor >= 1 and low * divisor <= dividend <= high * divisor
+
+  claim low <= nearest(dividend, divisor) <= high
+}
