@@ -214,8 +214,6 @@ spec fn ease_formula(time: Int, a: Int, b: Int, scale: Int, ease: Int, x: Int) -
 pub proof fn has_each_number(curve: Curve, number: Int) {
   claim (curve.due_time(number) is not none)
     == (curve.keys[0].number <= number <= curve.keys[curve.keys.size - 1].number)
-
-  numbers_rise(curve.keys)
 }
 
 // Between two keys and outside their eases, time advances steadily. So a key that has no ease shows
@@ -232,11 +230,8 @@ pub proof fn is_steady_between_eases(curve: Curve, at: Int, number: Int) {
 
   numbers_rise(curve.keys)
   if number == to.number {
-    finds_key(curve.keys, at + 1, number)
     meets_keys(from, to)
     if at + 2 < curve.keys.size { meets_keys(to, curve.keys[at + 2]) }
-  } else {
-    finds_key(curve.keys, at, number)
   }
 }
 
@@ -254,15 +249,10 @@ pub proof fn follows_each_ease(curve: Curve, at: Int, number: Int) {
 
   numbers_rise(curve.keys)
   if number == key.number - key.ease {
-    is_steady_between_eases(curve, at - 1, number)
     starts_steadily(before, key, after)
   } else if number == key.number + key.ease {
     is_steady_between_eases(curve, at, number)
     ends_steadily(before, key, after)
-  } else if number < key.number {
-    finds_key(curve.keys, at - 1, number)
-  } else {
-    finds_key(curve.keys, at, number)
   }
 }
 
@@ -278,7 +268,7 @@ pub proof fn advances(curve: Curve, number: Int) {
   at = keys.find_last_where(key => key.number <= number) else return
   (from, to) = (keys[at], keys[at + 1])
   if number - from.number < from.ease {
-    follows_each_ease(curve, at, number)
+    follows_each_ease(curve, at, number)  // Both frames are in the earlier key's ease.
     follows_each_ease(curve, at, number + 1)
     ease_advances(keys[at - 1], from, to, number)
   } else if to.number - number <= to.ease {
@@ -286,7 +276,7 @@ pub proof fn advances(curve: Curve, number: Int) {
     follows_each_ease(curve, at + 1, number + 1)
     ease_advances(from, to, keys[at + 2], number)
   } else {
-    is_steady_between_eases(curve, at, number)
+    is_steady_between_eases(curve, at, number)  // Both frames are between the eases.
     is_steady_between_eases(curve, at, number + 1)
     steady_advances(from, to, number)
   }
@@ -299,7 +289,6 @@ pub proof fn stays_between_its_ends(curve: Curve, number: Int) {
   }
 
   (first, last) = (curve.keys[0], curve.keys[curve.keys.size - 1])
-  has_each_number(curve, number)
   if first.number <= number <= last.number {
     shows_its_ends(curve)
     never_goes_back(curve, first.number, number)

@@ -136,7 +136,6 @@ pub proof fn times_rise(schedule: Schedule, index: Int) {
     }
     :along(keyed) => {
       number = keyed.keys[0].number + index
-      curve.has_each_number(keyed, number + 1)
       if keyed.due_time(number + 1) is not none { curve.advances(keyed, number) }
     }
   }
@@ -173,8 +172,6 @@ pub proof fn has_a_frame_for_each_number(schedule: Schedule, keyed: Curve, index
 
   spec number = keyed.keys[0].number + index
   claim (schedule.due_time(index) is not none) == (number <= keyed.keys[keyed.keys.size - 1].number)
-
-  curve.has_each_number(keyed, number)
 }
 
 // Along a curve, or at up to 100,000 a second, a new frame that's within a microsecond of an old

@@ -10,15 +10,6 @@ proof fn numbers_rise(keys: [Key]) {
   }
 }
 
-proof fn finds_key(keys: [Key], at: Int, number: Int) {
-  require is_valid(keys) and 0 <= at < keys.size and keys[at].number <= number
-  require at == keys.size - 1 or number < keys[at + 1].number
-
-  claim keys.find_last_where(key => key.number <= number) == at
-
-  numbers_rise(keys)
-}
-
 proof fn meets_keys(from: Key, to: Key) {
   require from.number < to.number
 
@@ -31,11 +22,7 @@ proof fn shows_its_ends(curve: Curve) {
   claim curve.due_time(curve.keys[0].number) == curve.keys[0].time
   claim curve.due_time(last.number) == last.time
 
-  finds_key(curve.keys, curve.keys.size - 1, last.number)
-  if curve.keys.size > 1 {
-    is_steady_between_eases(curve, 0, curve.keys[0].number)
-    meets_keys(curve.keys[0], curve.keys[1])
-  }
+  if curve.keys.size > 1 { is_steady_between_eases(curve, 0, curve.keys[0].number) }
 }
 
 proof fn starts_steadily(before: Key, key: Key, after: Key) {
@@ -97,20 +84,12 @@ proof fn is_one_parabola(time: Int, a: Int, b: Int, scale: Int, ease: Int, x: In
   require scale >= 1 and ease >= 1
 
   claim ease_formula(time, a, b, scale, ease, x) == time + parabola(a, b, scale, ease, x)
-
-  shifts(b * (ease + x) * (ease + x) - a * (ease - x) * (ease - x), 4 * ease * scale, time)
 }
 
 proof fn parabola_advances(a: Int, b: Int, scale: Int, ease: Int, x: Int) {
   require scale >= 1 and a >= 10_000 * scale and b >= 10_000 * scale and -ease <= x < ease
 
   claim parabola(a, b, scale, ease, x + 1) - parabola(a, b, scale, ease, x) >= 10_000
-
-  here = b * (ease + x) * (ease + x) - a * (ease - x) * (ease - x)
-  step = b * (2 * (ease + x) + 1) + a * (2 * (ease - x) - 1)
-  prove b * (2 * (ease + x) + 1) >= 10_000 * scale * (2 * (ease + x) + 1)
-  prove a * (2 * (ease - x) - 1) >= 10_000 * scale * (2 * (ease - x) - 1)
-  keeps_distance(here, here + step, 4 * ease * scale)
 }
 
 proof fn never_goes_back(curve: Curve, from: Int, to: Int) {
@@ -120,7 +99,6 @@ proof fn never_goes_back(curve: Curve, from: Int, to: Int) {
     and curve.due_time(to) is some(later)
     and earlier <= later
 
-  has_each_number(curve, from)
   if from < to {
     never_goes_back(curve, from, to - 1)
     advances(curve, to - 1)
@@ -131,18 +109,6 @@ proof fn cancels(dividend: Int, divisor: Int, factor: Int) {
   require divisor >= 1 and factor >= 1
 
   claim nearest(dividend * factor, divisor * factor) == nearest(dividend, divisor)
-}
-
-proof fn shifts(dividend: Int, divisor: Int, whole: Int) {
-  require divisor >= 1
-
-  claim nearest(whole * divisor + dividend, divisor) == whole + nearest(dividend, divisor)
-}
-
-proof fn keeps_distance(earlier: Int, later: Int, divisor: Int) {
-  require divisor >= 1 and later - earlier >= 10_000 * divisor
-
-  claim nearest(later, divisor) - nearest(earlier, divisor) >= 10_000
 }
 
 // ## Why nothing overflows
@@ -156,8 +122,6 @@ proof fn is_small(ticks: Int, span: Int, other_span: Int, ease: Int, side: Int) 
   claim ticks * other_span * side * side <= ticks * (4 * ease * span * other_span)
   claim 4 * ease * span * other_span <= 4_000_000_000_000_000_000
   claim ticks * (4 * ease * span * other_span) <= 8_000_000_000_000_000_000 * frames.max_time
-
-  prove side * side <= 4 * ease * span
 }
 
 proof fn rounds_between(dividend: Int, divisor: Int, low: Int, high: Int) {
