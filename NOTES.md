@@ -12,8 +12,8 @@ None.
 6. Without thinning, no droplet goes missing between two neighboring frames that both have it, and
    no frame has the same number twice.
 7. My recording is never overwritten, and a run that fails leaves no half-written cache.
-8. With `--fps` up to 100,000, no new frame is within a microsecond of a recorded one unless it falls
-   exactly on a recorded one.
+8. With `--curve`, or `--fps` up to 100,000, no new frame is within a microsecond of a recorded one
+   unless it falls exactly on a recorded one.
 9. New times rise, and stay between the first recorded time and the last.
 10. A `pack` or `retime` that succeeds leaves no frame out of its output, however large.
 11. An accepted curve gives exactly one frame for each of its numbers, at rising times inside the

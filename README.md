@@ -9,12 +9,15 @@ Build it with `stet build -o tmp/splash`, and then try:
     tmp/splash pack demo/drops.txt tmp/drops.splash
     tmp/splash retime tmp/drops.splash tmp/slow.splash --slow 4
     tmp/splash retime tmp/drops.splash tmp/preview.splash --fps 96 --keep 0.25
+    tmp/splash plan tmp/drops.splash demo/ramp.txt
+    tmp/splash retime tmp/drops.splash tmp/ramp.splash --curve demo/ramp.txt
     tmp/splash dump tmp/slow.splash
 
 | `retime` option | What it does |
 |-|-|
 | `--slow N` | Makes N frames for each old one, so that the splash plays N times slower. N may be `4`, `2.5` or `10/3`, and below 1 it skips frames. The default is 1. |
 | `--fps N` | Instead, makes N evenly spaced frames for each simulated second, counting from time 0. |
+| `--curve CURVE` | Instead, makes one frame for each frame number of a [retime curve](#retime-curves), which may be a file or a pipe. |
 | `--keep FRACTION` | Keeps about this fraction of the droplets, and the same ones in every frame and every run. |
 
 With `--fps`, an evenly spaced time that's within 1 microsecond (1,000 ns or less) of a recorded time
@@ -32,8 +35,39 @@ A cache doesn't say where the floor is, so a droplet that dies or bounces betwee
 through it. One that dies goes on for up to a gap's travel, which is 20 cm at 5 m/s and 24 frames a
 second.
 
-The exit code is 1 for an invalid cache or listing, 2 for a wrong command line, and 3 if a file
-can't be read or written. Ctrl-C, SIGTERM or SIGHUP stops a run and removes its unfinished output.
+The exit code is 1 for an invalid cache, listing or curve, 2 for a wrong command line or an output
+that would overwrite an input, and 3 if a file can't be read or written. Ctrl-C, SIGTERM or SIGHUP
+stops a run and removes its unfinished output.
+
+## Retime curves
+Each line of a curve is a key: a shot's frame number, and the simulated time that it shows.
+
+    1001 0
+    1013 0.5 ease 4
+    1077 0.833333333333 ease 4
+    1101 1.833333333333
+
+Numbers are whole, from 0 to 1,000,000, and rise. A time may have any number of places, and is first
+rounded to the nearest nanosecond, the later in a tie. Comments, blank lines and the last newline are
+as in a listing.
+
+There's one new frame for each number from the first key's to the last's, and time advances steadily
+between keys. `ease E` changes the speed evenly over the E frames on each side of its key. If a and b
+are the seconds per frame before and after the key, a frame that's d < E frames from it moves by
+(b − a)(E − d)² / (4E). That moves the key's own frame too. Each time is then rounded once, and snaps
+as with `--fps`.
+
+A curve is refused, with the line of the key at fault, if:
+- Time advances by less than 10 microseconds per frame between two keys. So a curve can't hold a frame
+  or play backward.
+- Its first or last key has an ease, or two neighbors' eases add up to more than the difference of
+  their numbers.
+- A key is more than a microsecond outside the recording.
+
+`plan CACHE CURVE` writes no file, and prints each new frame's number, its time and its step to the
+next, and then `recorded` if it falls on an old frame. The last frame repeats the step before it, and
+a lone frame's is 0. It refuses the same curves as `retime`. It reads no droplets, so it may miss
+damage inside a frame.
 
 ## Formats
 The binary cache is this project's own, and is described at the top of
@@ -61,14 +95,27 @@ run never does, though no sum, index or conversion in [src/cache.stet](src/cache
   describes. That shares the program's formulas for motion and blending, which are only tested.
 
 **Times**
-- Each new time is the exact one for its pace, rounded to the nearest nanosecond, and with `--fps`
-  then snapped as above. New times rise, and stay between the first old time and the last.
-- With `--fps` up to 100,000, no new frame is within a microsecond of an old one unless it's exactly
-  on an old one. An old time that's within a microsecond of an evenly spaced one gets its frame, unless
-  another that's at least as near does.
+- Each new time is the exact one for its pace, rounded to the nearest nanosecond, and with `--fps` or
+  `--curve` then snapped as above. New times rise, and stay between the first old time and the last.
+- With `--curve`, or `--fps` up to 100,000, no new frame is within a microsecond of an old one unless
+  it's exactly on an old one. With such an `--fps`, an old time that's within a microsecond of an evenly
+  spaced one gets its frame, unless another that's at least as near does.
 - A `retime` that succeeds takes in every frame that was found in the cache, in order of time. It
   encodes one frame for each new time, in order, and no others. Each is a copy of an old frame, or is
   made as above from the two around it.
+
+**Curves**
+
+These start from a curve's keys. Reading the keys from its text, and rounding their times, is only
+tested.
+- Keys are accepted exactly when there's at least one, their numbers rise, and they break none of the
+  three rules above.
+- An accepted curve gives one frame for each of its numbers, and no others. Each has its steady or
+  eased time, by the formula above, and no sum in that can overflow. Before it snaps, each is at least
+  10 microseconds after the one before it.
+- `plan` makes its schedule from the same things as `retime`: the curve and all of the recording's
+  times. One that succeeds makes one line for each frame, in order, from that frame's number, time and
+  step and whether it's recorded. Spelling those out and printing the line is only tested.
 
 **Exact values**
 - Without thinning, a new frame that has an old one's time is an exact copy of it.
@@ -84,7 +131,7 @@ run never does, though no sum, index or conversion in [src/cache.stet](src/cache
 
 **Files**
 - A file is only written by a save that's all or nothing, after a check that it isn't the file that
-  was opened as the input.
+  was opened as the input, and another that it isn't the curve. `plan` changes no file.
 - A `pack` that succeeds gives every line that it reads to the parser, up to the listing's end. Every
   frame that the parser starts is encoded, once and in order, whatever its size. Telling which lines
   start a frame or add a droplet, and reading their values, is only tested.
@@ -106,11 +153,13 @@ run never does, though no sum, index or conversion in [src/cache.stet](src/cache
   is noticed.
 - Reading and writing listings, and refusing one that's cut inside a line. The test of a name that's
   too long for a cache needs about 8 GB of memory, so it's in slow/, and is run by hand.
+- Reading a curve, and which line and words a refusal gives. Curves of 1,000,001 frames go through
+  `plan` and `retime`, and every line and time is checked.
 - Turning `--slow` or `--fps` into a pace.
 - That a block which is passed on to be written ends up in the file. Frames of a million droplets go
   through `pack` and `retime`, and every byte of the output is checked.
 - That a kill, a power cut or a failing disk leaves the old output or the new one, and that a link to
-  the input is recognized as the input.
+  the input or the curve is recognized as one.
 - That a run which a signal stops removes its unfinished output.
 
 Whole runs are compared with a model that knows each droplet's real life, with one of irregular
