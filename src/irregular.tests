@@ -168,6 +168,18 @@ fn along_curve(from: Axis, to: Axis, share: F64, duration: F64) -> F64 {
   if turns_around { points[0] } else { points[0].clamp(min(start, end), max(start, end)) }
 }
 
+// Returns what a floor makes of a frame.
+pub fn lifted(take shot: Shot, floor: F32) -> Shot {
+  for edit sample in shot.samples {
+    Axis { position, velocity } = sample.axes[1]
+    if position < floor {
+      sample.axes[1] = Axis { position: floor, velocity: max(velocity, 0) }
+    }
+  }
+
+  shot
+}
+
 // Whether two samples differ only as two ways of working out a float may, by a rounding.
 pub fn Sample.is_close_to(self, other: Sample) -> Bool {
   (@number, @birth, @extras.size) == (other.number, other.birth, other.extras.size)

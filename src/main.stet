@@ -7,6 +7,7 @@ import tasks
 import ./cache
 import ./cache_file
 import ./curve { Curve, Key }
+import ./floor { Floor }
 import ./frames { Frame }
 import ./listing
 import ./plan
@@ -31,6 +32,9 @@ data Retiming {
   fps: Ratio?,       // or make N evenly spaced frames for each simulated second
   curve: cli.File?,  // or make the frames that this curve asks for
   keep: Fraction?,   // keep this fraction of the droplets, the same ones in every frame
+  // lift droplets that are below height Y onto it, and stop their fall;
+  // without thinning, a frame that falls on an old one keeps the old values
+  floor: Floor?,
 }
   where slow is none or fps is none, "--slow and --fps can't be used together",
     curve is none or (slow is none and fps is none), "--curve can't be used with --slow or --fps"
@@ -38,13 +42,23 @@ data Retiming {
 Command is cli.Cli
 
 Retiming is cli.Cli {
-  slow as "--slow N", fps as "--fps N", curve as "--curve CURVE", keep as "--keep FRACTION"
+  slow as "--slow N",
+  fps as "--fps N",
+  curve as "--curve CURVE",
+  keep as "--keep FRACTION",
+  floor as "--floor Y"
 }
 
 // The pace if there's no curve.
 fn Retiming.pace(self) -> Pace {
   if @fps is some(rate) { return :per_second(rate) }
   :slowed(@slow else Ratio { numerator: 1, denominator: 1 })
+}
+
+// Without thinning, a frame that falls on an old one keeps the old values, even below the floor.
+fn Retiming.floor_for(self, is_on_old_frame: Bool) -> Floor? {
+  is_thinned = @keep is some(fraction) and fraction < 1
+  if is_on_old_frame and not is_thinned { none } else { @floor }
 }
 
 type OutputIsInput {}
@@ -109,7 +123,7 @@ fn retime(input: Path, output: Path, options: Retiming) {
   }
 
   // Each frame that's decoded goes to the retimer. It's thinned only if --keep says so.
-  claim before write_frames_up_to(frame, _, _) {
+  claim before write_frames_up_to(frame, _, _, _) {
     last cache.decode_frame returned recorded and match options.keep {
       none => identical(frame, recorded)
       some(fraction) =>
@@ -136,14 +150,14 @@ fn retime(input: Path, output: Path, options: Retiming) {
 
   // Every frame that's encoded comes from a retimer that follows that schedule, and has counted it.
   claim never uses cache.encode_frame except [write_frames_up_to]
-  claim before write_frames_up_to(_, retimer, _) {
+  claim before write_frames_up_to(_, retimer, _, _) {
     last Schedule.new returned planned
       and identical(retimer.schedule, planned)
       and retimer.frames_made == cache.encode_frame.calls.size
   }
 
   // The retimer gets a frame for each of the recording's times, so it reaches the schedule's end.
-  claim before write_frames_up_to(frame, _, _) {
+  claim before write_frames_up_to(frame, _, _, _) {
     last cache_file.Recording.times returned recorded
       and recorded.get(write_frames_up_to.calls.size) == frame.time
   }
@@ -167,6 +181,7 @@ fn retime(input: Path, output: Path, options: Retiming) {
       write_frames_up_to(
         thinning.thin(frame, options.keep else 1),
         edit retimer,
+        options,
         bytes => add(bytes),
       )
     })
@@ -177,7 +192,12 @@ fn retime(input: Path, output: Path, options: Retiming) {
 }
 
 // These claims are about the frames that get encoded, however the retimer passes them on.
-fn write_frames_up_to(take frame: Frame, edit retimer: Retimer, add: fn([u8]) fails io.Error) {
+fn write_frames_up_to(
+  take frame: Frame,
+  edit retimer: Retimer,
+  options: Retiming,
+  add: fn([u8]) fails io.Error,
+) {
   claim before cache.encode_frame(made) { is_retimed(made, old retimer.previous, old frame) }
 
   // Each has the schedule's next time, and the retimer counts none that wasn't encoded.
@@ -194,8 +214,15 @@ fn write_frames_up_to(take frame: Frame, edit retimer: Retimer, add: fn([u8]) fa
   claim identical(retimer.schedule, old retimer.schedule)
   claim if succeeds { identical(retimer.previous, some(old frame)) }
 
+  old_time = frame.time
+
   // allow(slow-guard): the check is one binary search, and only for the first frame.
-  retimer.add(frame, made => add(cache.encode_frame(made)))
+  retimer.add(frame, made => {
+    add(match options.floor_for(made.time == old_time) {
+      some(level) => cache.encode_frame(level.lift(made))
+      none => cache.encode_frame(made)
+    })
+  })
 }
 
 fn print_plan(input: Path, curve_file: Path) {
