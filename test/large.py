@@ -92,3 +92,24 @@ for index, payload in enumerate(slowed):
         tolerance = 1e-6 + (0 if is_in_both else GRAVITY * (GAP / 1e9) ** 2 / 2)
         true_x, true_y, *_ = state(number, birth, time)
         assert abs(x - true_x) < 1e-6 and abs(y - true_y) < tolerance, (number, time)
+
+
+# Many of the fountain's droplets are below this floor, on their way up or down.
+FLOOR = 0.25
+
+
+def lifted(row):
+    (number, birth, x, y, z, vx, vy, vz), tag = row
+    return ((number, birth, x, FLOOR, z, vx, max(vy, 0), vz), tag) if y < FLOOR else row
+
+
+floored = retime("--slow", str(SLOW), "--floor", str(FLOOR))
+assert len(floored) == len(slowed)
+assert floored[::SLOW] == recorded, "a floor doesn't change a frame that falls on an old one"
+for index, payload in enumerate(floored):
+    if index % SLOW:
+        assert payload[:16] == slowed[index][:16] and payload != slowed[index]
+        assert rows(payload) == [lifted(row) for row in rows(slowed[index])]
+
+floored_preview = retime("--slow", str(SLOW), "--keep", "0.1", "--floor", str(FLOOR))
+assert [rows(payload) for payload in floored_preview] == [list(map(lifted, rows(payload))) for payload in preview]
