@@ -135,6 +135,11 @@ fn retime(input: Path, output: Path, options: Retiming) {
     write_frames_up_to.calls.size == cache.decode_frame.calls.size
   }
 
+  // The floor is the one that was asked for.
+  claim before write_frames_up_to(_, _, followed, _) {
+    followed.floor == options.floor and followed.keep == options.keep
+  }
+
   // There's one schedule, for the pace that was asked for and all of the recording's times.
   claim Schedule.new.calls.size <= 1
   claim before Schedule.new(times, _) {
@@ -198,7 +203,23 @@ fn write_frames_up_to(
   options: Retiming,
   add: fn([u8]) fails io.Error,
 ) {
-  claim before cache.encode_frame(made) { is_retimed(made, old retimer.previous, old frame) }
+  // Without thinning, a frame that falls on an old one is an exact copy of it, floor or no floor.
+  claim before cache.encode_frame(made) {
+    if (options.keep else 1) == 1 and made.time == old frame.time { identical(made, old frame) }
+  }
+
+  // A floor lifts every other frame. What it lifts is the frame that there'd be without one.
+  claim before cache.encode_frame(made) {
+    if options.floor is some(level)
+        and ((options.keep else 1) != 1 or made.time != old frame.time) {
+      any unlifted: Frame {
+        is_retimed(unlifted, old retimer.previous, old frame)
+          and floor.is_lifted(made, unlifted, level)
+      }
+    } else {
+      is_retimed(made, old retimer.previous, old frame)
+    }
+  }
 
   // Each has the schedule's next time, and the retimer counts none that wasn't encoded.
   claim before cache.encode_frame(made) {
@@ -218,10 +239,12 @@ fn write_frames_up_to(
 
   // allow(slow-guard): the check is one binary search, and only for the first frame.
   retimer.add(frame, made => {
-    add(match options.floor_for(made.time == old_time) {
-      some(level) => cache.encode_frame(level.lift(made))
-      none => cache.encode_frame(made)
-    })
+    written = match options.floor_for(made.time == old_time) {
+      some(level) => level.lift(made)
+      none => made
+    }
+
+    add(cache.encode_frame(written))
   })
 }
 
