@@ -8,6 +8,7 @@ Build it with `stet build -o tmp/splash`, and then try:
 
     tmp/splash pack demo/drops.txt tmp/drops.splash
     tmp/splash retime tmp/drops.splash tmp/slow.splash --slow 4
+    tmp/splash retime tmp/drops.splash tmp/landed.splash --slow 4 --floor 0
     tmp/splash retime tmp/drops.splash tmp/preview.splash --fps 96 --keep 0.25
     tmp/splash plan tmp/drops.splash demo/ramp.txt
     tmp/splash retime tmp/drops.splash tmp/ramp.splash --curve demo/ramp.txt
@@ -19,6 +20,7 @@ Build it with `stet build -o tmp/splash`, and then try:
 | `--fps N` | Instead, makes N evenly spaced frames for each simulated second, counting from time 0. |
 | `--curve CURVE` | Instead, makes one frame for each frame number of a [retime curve](#retime-curves), which may be a file or a pipe. |
 | `--keep FRACTION` | Keeps about this fraction of the droplets, and the same ones in every frame and every run. |
+| `--floor Y` | Lifts droplets that would be below height Y onto [that floor](#a-floor). |
 
 With `--fps`, an evenly spaced time that's within 1 microsecond (1,000 ns or less) of a recorded time
 snaps to it, so times that were printed to six places still give their frames back. That includes a
@@ -31,13 +33,27 @@ earlier values. One that's just been born, or is about to die, moves in a straig
 old frames are in memory at once: with 2 million droplets in each, a run takes about 400 MB, and
 about half a second for each new frame.
 
-A cache doesn't say where the floor is, so a droplet that dies or bounces between two frames may pass
-through it. One that dies goes on for up to a gap's travel, which is 20 cm at 5 m/s and 24 frames a
-second.
-
 The exit code is 1 for an invalid cache, listing or curve, 2 for a wrong command line or an output
 that would overwrite an input, and 3 if a file can't be read or written. Ctrl-C, SIGTERM or SIGHUP
 stops a run and removes its unfinished output.
+
+## A floor
+A cache doesn't say where the floor is, so a droplet that dies or bounces between two frames may pass
+through it. One that dies goes on for up to a gap's travel, which is 20 cm at 5 m/s and 24 frames a
+second. To prevent that, give the floor's height with `--floor Y`, which goes with any other option.
+
+A droplet's height is the second value of its position. If that would be stored as less than Y, it
+becomes exactly Y. If that droplet is moving down, the second value of its velocity also becomes 0, so
+that motion blur doesn't streak it through the floor. A droplet that's exactly on the floor, or whose
+height is NaN, is left alone. Lifting a droplet in one frame has no effect on any other.
+
+**Without thinning, a frame that falls on an old one still has exactly the old values.** So a droplet
+that the simulation itself put below Y stays there in that frame, and `--floor` with no other option
+changes nothing. With `--keep` below 1, every frame is lifted, so a preview doesn't show such dips.
+
+Y is written and rounded as a position's value is in a listing, and may be negative. One that's
+malformed, too large for a 32-bit float, infinite or NaN exits with 2. Lifting holds one more frame in
+memory, which is about 100 MB for 2 million droplets.
 
 ## Retime curves
 Each line of a curve is a key: a shot's frame number, and the simulated time that it shows.
@@ -92,7 +108,8 @@ run never does, though no sum, index or conversion in [src/cache.stet](src/cache
 - In such a gap, every droplet of the later frame is there from its birth on. Every droplet of the
   earlier one lasts the whole gap, or until the birth of another that has its number in the later.
 - A frame in a gap has just the droplets, order and values that [src/plain.stet](src/plain.stet)
-  describes. That shares the program's formulas for motion and blending, which are only tested.
+  describes, before any floor lifts it. That shares the program's formulas for motion and blending,
+  which are only tested.
 
 **Times**
 - Each new time is the exact one for its pace, rounded to the nearest nanosecond, and with `--fps` or
@@ -102,7 +119,7 @@ run never does, though no sum, index or conversion in [src/cache.stet](src/cache
   spaced one gets its frame, unless another that's at least as near does.
 - A `retime` that succeeds takes in every frame that was found in the cache, in order of time. It
   encodes one frame for each new time, in order, and no others. Each is a copy of an old frame, or is
-  made as above from the two around it.
+  made as above from the two around it, and may then be lifted onto a floor.
 
 **Curves**
 
@@ -117,8 +134,18 @@ tested.
   times. One that succeeds makes one line for each frame, in order, from that frame's number, time and
   step and whether it's recorded. Spelling those out and printing the line is only tested.
 
+**A floor**
+
+These start from the floor's height. Reading that from `--floor` is only tested.
+- With a floor, each frame that's encoded is the one that there'd be without it, lifted. The only
+  exception is a frame that falls on an old one without thinning, which isn't lifted.
+- Lifting puts each droplet that's below the floor exactly on it, and makes its vertical velocity 0 if
+  that was downward. It leaves no droplet below the floor, and moves none lower.
+- It never adds, removes or reorders droplets, and changes nothing but their heights and downward
+  velocities. A droplet that isn't below the floor keeps every bit.
+
 **Exact values**
-- Without thinning, a new frame that has an old one's time is an exact copy of it.
+- Without thinning, a new frame that has an old one's time is an exact copy of it, even with a floor.
 - A frame's block that's decoded and encoded again has the same bytes, checksum and all. Every frame
   that's encoded is accepted when it's decoded with its own attributes, and has every bit that it had.
   This stops at the block: finding it in a file is only tested.
@@ -127,7 +154,8 @@ tested.
 - Thinning keeps exactly the droplets whose numbers are chosen, in order and with all their values.
   The choice depends only on the number and the fraction, and a smaller fraction chooses no new ones.
 - Blending two thinned frames gives the same droplets, order and values as thinning their blend. So
-  each frame of a preview is the full frame without the droplets that weren't chosen.
+  before any floor lifts it, each frame of a preview is the full frame without the droplets that
+  weren't chosen.
 
 **Files**
 - A file is only written by a save that's all or nothing, after a check that it isn't the file that
@@ -155,7 +183,7 @@ tested.
   too long for a cache needs about 8 GB of memory, so it's in slow/, and is run by hand.
 - Reading a curve, and which line and words a refusal gives. Curves of 1,000,001 frames go through
   `plan` and `retime`, and every line and time is checked.
-- Turning `--slow` or `--fps` into a pace.
+- Turning `--slow` or `--fps` into a pace, and `--floor` into a height.
 - That a block which is passed on to be written ends up in the file. Frames of a million droplets go
   through `pack` and `retime`, and every byte of the output is checked.
 - That a kill, a power cut or a failing disk leaves the old output or the new one, and that a link to
