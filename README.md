@@ -99,14 +99,20 @@ These hold for every input, in a run that doesn't panic or run out of memory. It
 run never does, though no sum, index or conversion in [src/cache.stet](src/cache.stet) can fail.
 `stet prove --list-claims` prints the claims themselves.
 
+Every rule relies on steps that are only tested: reading the command line, reading the text of a curve
+or a listing, and finding the frames in a cache file.
+
 **Droplets**
+
+In a preview, these apply to the droplets that are kept.
 - No frame has a droplet before its birth, or the same number twice.
 - Each droplet of a new frame is worked out from recorded rows with its own number and birth, and
   from no others.
 - Between two neighboring old frames, a droplet has the whole numbers that the earlier one records
   for it, or the later one's if the earlier doesn't have it.
 - In such a gap, every droplet of the later frame is there from its birth on. Every droplet of the
-  earlier one lasts the whole gap, or until the birth of another that has its number in the later.
+  earlier one lasts the whole gap, unless the later frame gives its number to another droplet. Then it
+  lasts until that one's birth.
 - A frame in a gap has just the droplets, order and values that [src/plain.stet](src/plain.stet)
   describes, before any floor lifts it. That shares the program's formulas for motion and blending,
   which are only tested.
@@ -115,59 +121,60 @@ run never does, though no sum, index or conversion in [src/cache.stet](src/cache
 - Each new time is the exact one for its pace, rounded to the nearest nanosecond, and with `--fps` or
   `--curve` then snapped as above. New times rise, and stay between the first old time and the last.
 - With `--curve`, or `--fps` up to 100,000, no new frame is within a microsecond of an old one unless
-  it's exactly on an old one. With such an `--fps`, an old time that's within a microsecond of an evenly
-  spaced one gets its frame, unless another that's at least as near does.
+  it's exactly on an old one.
+- With `--fps` up to 100,000, an old frame that's within a microsecond of an evenly spaced time is in
+  the result, unless another old frame that's at least as near takes its place.
 - A `retime` that succeeds takes in every frame that was found in the cache, in order of time. It
   encodes one frame for each new time, in order, and no others. Each is a copy of an old frame, or is
   made as above from the two around it, and may then be lifted onto a floor.
 
 **Curves**
-
-These start from a curve's keys. Reading the keys from its text, and rounding their times, is only
-tested.
 - Keys are accepted exactly when there's at least one, their numbers rise, and they break none of the
   three rules above.
 - An accepted curve gives one frame for each of its numbers, and no others. Each has its steady or
   eased time, by the formula above, and no sum in that can overflow. Before it snaps, each is at least
   10 microseconds after the one before it.
 - `plan` makes its schedule from the same things as `retime`: the curve and all of the recording's
-  times. One that succeeds makes one line for each frame, in order, from that frame's number, time and
-  step and whether it's recorded. Spelling those out and printing the line is only tested.
+  times. It works out each frame's number, time and step, and whether it's recorded, once and in order.
+  Printing those is only tested.
 
 **A floor**
-
-These start from the floor's height. Reading that from `--floor` is only tested.
-- With a floor, each frame that's encoded is the one that there'd be without it, lifted. The only
-  exception is a frame that falls on an old one without thinning, which isn't lifted.
+- Without thinning, a frame that falls on an old one isn't lifted, so it may have droplets below the
+  floor. Every other frame is the one that there'd be without a floor, lifted.
 - Lifting puts each droplet that's below the floor exactly on it, and makes its vertical velocity 0 if
-  that was downward. It leaves no droplet below the floor, and moves none lower.
+  that was downward. It leaves no droplet of that frame below the floor, and moves none lower.
 - It never adds, removes or reorders droplets, and changes nothing but their heights and downward
   velocities. A droplet that isn't below the floor keeps every bit.
 
 **Exact values**
 - Without thinning, a new frame that has an old one's time is an exact copy of it, even with a floor.
-- A frame's block that's decoded and encoded again has the same bytes, checksum and all. Every frame
-  that's encoded is accepted when it's decoded with its own attributes, and has every bit that it had.
-  This stops at the block: finding it in a file is only tested.
+- Encoding a frame as a block of a cache, and decoding it again, gives back every bit. Decoding a
+  frame's block and encoding it again gives the same bytes, checksum and all.
 
 **Previews**
 - Thinning keeps exactly the droplets whose numbers are chosen, in order and with all their values.
   The choice depends only on the number and the fraction, and a smaller fraction chooses no new ones.
+  That about the right share is chosen is only tested.
 - Blending two thinned frames gives the same droplets, order and values as thinning their blend. So
   before any floor lifts it, each frame of a preview is the full frame without the droplets that
   weren't chosen.
 
 **Files**
-- A file is only written by a save that's all or nothing, after a check that it isn't the file that
-  was opened as the input, and another that it isn't the curve. `plan` changes no file.
+- A file is only saved after a check that it isn't the input, and another that it isn't the curve.
+  Those checks can't see through a pipe, so `splash dump a | splash pack /dev/stdin a` replaces `a`,
+  even if `dump` fails partway. That a failed `pack` or `retime` leaves no half-written cache is only
+  tested.
+- `plan` changes no file.
 - A `pack` that succeeds gives every line that it reads to the parser, up to the listing's end. Every
-  frame that the parser starts is encoded, once and in order, whatever its size. Telling which lines
-  start a frame or add a droplet, and reading their values, is only tested.
+  frame that the parser starts is encoded, once and in order, whatever its size. That the frame has
+  all of its lines' droplets and values is only tested.
 - In a `pack` or `retime` that succeeds, every block that's encoded is passed on to be written, once
   and in order, whatever its size, and the cache's end comes last. The one line that then adds a block
   to the save (`write_block` in [src/main.stet](src/main.stet)) is only tested.
 
 ## What's checked on every run
+`plan` is an exception: it checks neither a frame's droplets nor its checksum, nor whether the cache
+changed.
 - A recorded frame is refused if it has a droplet before its birth, or the same number twice. It's
   proved that this check refuses no other frame.
 - Each block's checksum, that no two frames have one time, and that the cache didn't change while its
@@ -181,9 +188,9 @@ These start from the floor's height. Reading that from `--floor` is only tested.
   is noticed.
 - Reading and writing listings, and refusing one that's cut inside a line. The test of a name that's
   too long for a cache needs about 8 GB of memory, so it's in slow/, and is run by hand.
-- Reading a curve, and which line and words a refusal gives. Curves of 1,000,001 frames go through
-  `plan` and `retime`, and every line and time is checked.
-- Turning `--slow` or `--fps` into a pace, and `--floor` into a height.
+- Reading a curve, rounding its keys' times, and which line and words a refusal gives. Curves of
+  1,000,001 frames go through `plan` and `retime`, and every line and time is checked.
+- Turning `--slow` or `--fps` into a pace, `--keep` into a fraction, and `--floor` into a height.
 - That a block which is passed on to be written ends up in the file. Frames of a million droplets go
   through `pack` and `retime`, and every byte of the output is checked.
 - That a kill, a power cut or a failing disk leaves the old output or the new one, and that a link to
