@@ -819,3 +819,19 @@ test "a whole run with a floor is the run without one, lifted" (
     expect irregular.parse(kinds, retimed("{options} --floor {level}")) == expected
   })
 }
+
+// ## Outputs that already exist
+
+fn not_a_cache(name: Str) -> CommandResult {
+  failure(2, "{name} isn't a cache, so it won't be replaced")
+}
+
+test "a curve or a listing that's named as the output by a slip is left alone" with scenarios {
+  with_ramp(() => {
+    expect run_command("retime in.splash ramp.txt") == not_a_cache("ramp.txt")
+    expect run_command("pack in.txt ramp.txt") == not_a_cache("ramp.txt")
+    expect run_command("retime in.splash in.txt --curve ramp.txt") == not_a_cache("in.txt")
+    expect read_file_bytes("ramp.txt") == copy ramp.bytes
+    expect read_file_bytes("in.txt") == copy impact.bytes
+  })
+}

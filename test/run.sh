@@ -77,6 +77,14 @@ done
 expect_exit 2 "$PROGRAM" retime in.splash curve.txt --curve /dev/stdin < curve.txt
 printf '1 0\n3 1\n' | cmp - curve.txt
 
+# A pipe hides that the output is the curve, but it still isn't a cache.
+piped_curve() { cat curve.txt | "$PROGRAM" retime in.splash "$1" --curve /dev/stdin; }
+for name in curve.txt soft.txt hard.txt; do
+  expect_exit 2 piped_curve "$name"
+  expect_text err "$name isn't a cache"
+  printf '1 0\n3 1\n' | cmp - "$name"
+done
+
 expect_exit 3 "$PROGRAM" retime in.splash ramp.splash --curve .
 
 expect_exit 3 "$PROGRAM" dump missing
