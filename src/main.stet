@@ -20,6 +20,22 @@ import ./thinning { Fraction }
 // A cache is only ever saved whole, and never over the file that it's made from.
 claim never uses files except [files.read, save_cache]
 
+// A save never starts over a regular file that's neither empty nor a cache.
+claim before io.save_with(path, _, _) { was_found_replaceable(path) }
+
+spec fn was_found_replaceable(path: Path) -> Bool {
+  last io.stat(path) returned found
+    and (found is not some(stat) or stat.kind != :file or was_read_as_empty_or_cache(path))
+}
+
+spec fn was_read_as_empty_or_cache(path: Path) -> Bool {
+  name = path.display()
+  (last io.File.size(file) returned 0 and file.name == name)
+    or (last io.File.read_exact(file, 0, 8) returned some(start)
+      and file.name == name
+      and start == cache.signature)
+}
+
 // Slows or thins a recording of droplets.
 type Command =
   | retime(cache: cli.File, output: cli.File, Retiming)  // write a cache with frames at new times

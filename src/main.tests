@@ -1,7 +1,9 @@
 // These tests run the real main on a simulated machine.
+import file_details
 import random
 import server/scenarios {
-  CommandResult, check_all_or_nothing, read_file_bytes, run_command, start_command, write_file,
+  CommandResult, check_all_or_nothing, main_host, read_file_bytes, run_command, start_command,
+  write_file,
 }
 import ./irregular { Beat, Shot, Start }
 import ./model { Life }
@@ -833,5 +835,42 @@ test "a curve or a listing that's named as the output by a slip is left alone" w
     expect run_command("retime in.splash in.txt --curve ramp.txt") == not_a_cache("in.txt")
     expect read_file_bytes("ramp.txt") == copy ramp.bytes
     expect read_file_bytes("in.txt") == copy impact.bytes
+  })
+}
+
+table Save | command: Str {
+  packing  | "pack in.txt out"
+  retiming | "retime in.splash out --slow 2"
+  ramping  | "retime in.splash out --curve ramp.txt"
+}
+
+type SignatureBytes = Int where 0 <= it <= 8
+
+test "an output is replaced exactly when it's empty or begins as a cache does" (
+  save: Save,
+  matching: SignatureBytes,
+  rest: List<u8>,
+) with scenarios {
+  held = concat(["SPLASH01".bytes[..matching], rest])
+  with_ramp(() => {
+    expect run_command(save.command).exit_code == 0
+    saved = read_file_bytes("out")
+
+    write_file("out", held)
+    result = run_command(save.command)
+    if held.is_empty() or held.starts_with("SPLASH01") {
+      expect result.exit_code == 0 and read_file_bytes("out") == saved
+    } else {
+      expect result == not_a_cache("out") and read_file_bytes("out") == held
+    }
+  })
+}
+
+test "an output that can't be read isn't replaced" with scenarios {
+  with_ramp(() => {
+    write_file("out", "SPLASH01")
+    main_host().run_function(() => file_details.chmod("out", 0o200))
+    expect run_command(each(Save.all).command) == failure(3, "out: access is denied")
+    expect read_file_bytes("out") == copy "SPLASH01".bytes
   })
 }

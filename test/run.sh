@@ -85,6 +85,19 @@ for name in curve.txt soft.txt hard.txt; do
   printf '1 0\n3 1\n' | cmp - "$name"
 done
 
+# Nor is a file replaced if it's written once the save has begun, which its hidden file shows.
+mkdir late
+late_listing() {
+  timeout 60 sh -c 'until [ -n "$(ls -A late)" ]; do sleep 0.01; done'
+  cp in.txt late/in.txt
+  cat in.txt
+}
+pack_late() { late_listing | "$PROGRAM" pack /dev/stdin late/in.txt; }
+expect_exit 2 pack_late
+expect_text err "late/in.txt isn't a cache"
+cmp in.txt late/in.txt
+test "$(ls -A late)" = in.txt
+
 expect_exit 3 "$PROGRAM" retime in.splash ramp.splash --curve .
 
 expect_exit 3 "$PROGRAM" dump missing
