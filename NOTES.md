@@ -32,6 +32,7 @@
 14. A floor never adds, removes or reorders droplets, and changes nothing but their heights and
     downward velocities.
 15. A droplet that isn't below the floor comes out just as it would without one.
+16. A regular file that's neither empty nor a cache is never overwritten.
 
 ## Other rules
 - Droplets may come in any order within a frame, and frames may come in any order within a file.
@@ -74,7 +75,8 @@
   instead.
 - A cache has to be a regular file, since its frames are read out of order. A listing or a curve may
   be a pipe.
-- An output that already exists is replaced.
+- An output that isn't a cache is refused before any droplets are read, but after the curve and the
+  cache's list of frames, so a mistake in those is reported instead.
 - A run that gets no chance to clean up leaves a hidden file, `.OUTPUT.….saving~`, which the next save
   of that output removes. That's after `kill -9`, a crash, a power cut, a second Ctrl-C, or 5 s
   without reacting to the first.

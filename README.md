@@ -34,8 +34,16 @@ old frames are in memory at once: with 2 million droplets in each, a run takes a
 about half a second for each new frame.
 
 The exit code is 1 for an invalid cache, listing or curve, 2 for a wrong command line or an output
-that would overwrite an input, and 3 if a file can't be read or written. Ctrl-C, SIGTERM or SIGHUP
-stops a run and removes its unfinished output.
+that mustn't be replaced, and 3 if a file can't be read or written. Ctrl-C, SIGTERM or SIGHUP stops a
+run and removes its unfinished output.
+
+`pack` and `retime` replace a regular file only if it's empty or begins with a cache's eight-byte
+signature, even if the rest is damaged. They follow links, and refuse an output that they can't read,
+or that's one of their inputs. **Any other cache is still replaced.** So in a folder with two
+recordings, `splash retime *.splash` replaces the second.
+
+The output is checked before the first frame is made, and again after the last. A file that another
+program puts there after that, while the new cache is being synced to the disk, is replaced.
 
 ## A floor
 A cache doesn't say where the floor is, so a droplet that dies or bounces between two frames may pass
@@ -164,6 +172,8 @@ In a preview, these apply to the droplets that are kept.
   Those checks can't see through a pipe, so `splash dump a | splash pack /dev/stdin a` replaces `a`,
   even if `dump` fails partway. That a failed `pack` or `retime` leaves no half-written cache is only
   tested.
+- A save only starts after a check that the output isn't a regular file, or is empty, or begins with a
+  cache's signature. The second check, after the last frame, is only tested.
 - `plan` changes no file.
 - A `pack` that succeeds gives every line that it reads to the parser, up to the listing's end. Every
   frame that the parser starts is encoded, once and in order, whatever its size. That the frame has

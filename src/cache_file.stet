@@ -25,10 +25,14 @@ data Entry { time: Time, block: Block }
 pub type Recording { file: io.File, pub readonly attributes: List<Attribute>, entries: List<Entry> }
   claim every i in 1..@entries.size { @entries[i - 1].time < @entries[i].time }
 
+pub fn has_signature(file: io.File) -> Bool {
+  file.read_exact(0, cache.signature.size) == cache.signature
+}
+
 // Finds every frame, but doesn't read their droplets yet.
 pub fn open(path: Path) -> Recording {
   file = io.open(path)
-  if file.read_exact(0, cache.signature.size) != cache.signature { fail damage(0, :not_a_cache) }
+  if not has_signature(file) { fail damage(0, :not_a_cache) }
 
   var block = find_block(file, cache.signature.size)
   attributes = decode(file, block, :attributes, payload => cache.decode_attributes(payload))

@@ -79,6 +79,7 @@ fn Retiming.floor_for(self, is_on_old_frame: Bool) -> Floor? {
 
 type OutputIsInput {}
 type OutputIsCurve {}
+type OutputIsNotCache { name: Text }
 
 // Saves what `fill` adds, and then the block that ends a cache. If it fails or a signal stops it,
 // nothing is changed. A `fill` that computes for long between adds calls `stop_if_interrupted`.
@@ -90,6 +91,7 @@ fn save_cache<E>(input: Path, output: Path, fill: fn(fn([u8]) fails io.Error) fa
   claim if succeeds { write_end returned _ }
 
   if io.is_same_file(input, output) { fail OutputIsInput {} }
+  check_replaceable(output)
 
   // A signal that wasn't caught would leave the unfinished file behind.
   (_, received) = sockets.until_signal([:int, :term, :hup], 5s, () => {
@@ -101,11 +103,23 @@ fn save_cache<E>(input: Path, output: Path, fill: fn(fn([u8]) fails io.Error) fa
         write_block(bytes, add)
       })
 
+      // A run may be long, and something else may have been written there since it began.
+      check_replaceable(output)
       write_end(add)
     })
   })
 
   if received is some(signal) { Signals.exit_with_signal(signal) }
+}
+
+// Only a regular file is opened, since opening a pipe would disturb its writer. A save replaces no
+// other kind.
+fn check_replaceable(output: Path) {
+  if io.stat(output)?.kind != :file { return }
+  file = io.open(output)
+  if file.size() > 0 and not cache_file.has_signature(file) {
+    fail OutputIsNotCache { name: file.name }
+  }
 }
 
 fn write_end(add: fn([u8]) fails io.Error) {
@@ -434,6 +448,8 @@ fn main() -> u8 {
       cache_file.Damage(damage) => report(invalid_input, "{command.input_name()}: {damage}")
       OutputIsInput(_) => report(invalid_command, "the output would overwrite the input")
       OutputIsCurve(_) => report(invalid_command, "the output would overwrite the curve")
+      OutputIsNotCache(output) =>
+        report(invalid_command, "{output.name} isn't a cache, so it won't be replaced")
       schedule.TooFine(_) => report(invalid_command, "the new frames would be under 1 ns apart")
       io.Error(error) if error.reason is :canceled => file_failure  // It ends by its signal.
       io.Error(error) => report(file_failure, "{error.unquoted()}")

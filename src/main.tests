@@ -499,14 +499,17 @@ const refused_curves: List<(Text, Text)> = [
   ("", "the curve has no keys"),
 ]
 
+// It's damaged, but a run that succeeded would replace it.
+const old_cache = "SPLASH01 old"
+
 test "a curve that's refused is named, and leaves the old output alone" with scenarios {
   with_ramp(() => {
-    write_file("out.splash", "old")
+    write_file("out.splash", old_cache)
     for (text, message) in refused_curves {
       write_file("bad.txt", text)
       expect run_command("retime in.splash out.splash --curve bad.txt")
         == failure(1, "bad.txt: {message}")
-      expect read_file_bytes("out.splash") == copy "old".bytes
+      expect read_file_bytes("out.splash") == copy old_cache.bytes
       expect run_command("plan in.splash bad.txt") == failure(1, "bad.txt: {message}")
     }
   })
@@ -738,7 +741,7 @@ test "a floor may be negative, and goes with a curve" with scenarios {
 
 test "a floor that's refused is named, and leaves the output as it was" with scenarios {
   with_packed(pool, () => {
-    write_file("out.splash", "old")
+    write_file("out.splash", old_cache)
     for options in [
       "--slow 4 --floor nan",
       "--floor -1e39",
@@ -751,7 +754,7 @@ test "a floor that's refused is named, and leaves the output as it was" with sce
       result = run_command("retime in.splash out.splash {options}")
       expect result.exit_code == 2 and result.stdout == ""
       expect result.stderr.lines()[0].contains("--floor")
-      expect read_file_bytes("out.splash") == copy "old".bytes
+      expect read_file_bytes("out.splash") == copy old_cache.bytes
     }
 
     expect run_command("retime --help").stdout.contains("--floor Y")

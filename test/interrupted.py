@@ -69,7 +69,7 @@ def start_saving(job, folder, ignored=None):
 
 
 # Ctrl-C also stops whatever writes to the pipe, and the listing then looks finished or cut.
-for case in itertools.product(JOBS, SIGNALS, [None, b"an old output"], [0, 0.02], [False, True]):
+for case in itertools.product(JOBS, SIGNALS, [None, b"SPLASH01 old"], [0, 0.02], [False, True]):
     job, sent, old_output, delay, closes_pipe = case
     folder = pathlib.Path(tempfile.mkdtemp(dir="."))
     if old_output:
