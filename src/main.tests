@@ -877,3 +877,28 @@ test "an output that can't be read isn't replaced" with scenarios {
     expect read_file_bytes("out") == copy "SPLASH01".bytes
   })
 }
+
+// ## Dumps that fail
+
+test "a dump that meets damage is marked, and deleting the mark salvages the rest" with scenarios {
+  with_sample(() => {
+    var damaged = read_file_bytes("in.splash") else panic("it was packed")
+    damaged[220] = 'X'
+    write_file("in.splash", damaged)
+
+    first_frame = sample.cut_text("frame 1").0
+    result = run_command("dump in.splash")
+    expect result == CommandResult {
+      ..failure(1, "in.splash: at byte 183: the block's checksum is wrong"),
+      stdout: "{first_frame}# incomplete",
+    }
+
+    write_file("dumped.txt", result.stdout)
+    expect run_command("pack dumped.txt in.splash") == failure(1, "dumped.txt: line 5: {cut_short}")
+    expect read_file_bytes("in.splash") == damaged
+
+    write_file("dumped.txt", result.stdout.trim_suffix("# incomplete"))
+    expect run_command("pack dumped.txt in.splash") == CommandResult {}
+    expect run_command("dump in.splash") == CommandResult { stdout: first_frame }
+  })
+}

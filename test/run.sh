@@ -100,6 +100,17 @@ test "$(ls -A late)" = in.txt
 
 expect_exit 3 "$PROGRAM" retime in.splash ramp.splash --curve .
 
+# A dump that meets damage can't pass for a whole listing, even if its message is in the same pipe.
+cp in.splash damaged.splash
+printf X | dd of=damaged.splash bs=1 seek=170 conv=notrunc 2> /dev/null
+cp damaged.splash before.splash
+repack() { "$PROGRAM" dump damaged.splash | "$PROGRAM" pack /dev/stdin damaged.splash; }
+expect_exit 1 repack
+expect_text err "line 4: this line doesn't end in a newline"
+repack_all() { "$PROGRAM" dump damaged.splash 2>&1 | "$PROGRAM" pack /dev/stdin damaged.splash; }
+expect_exit 1 repack_all
+cmp before.splash damaged.splash
+
 expect_exit 3 "$PROGRAM" dump missing
 expect_text err 'no such file or folder'
 
