@@ -440,6 +440,11 @@ fn report(exit_code: u8, message: Str) -> u8 {
 }
 
 fn main() -> u8 {
+  // A run that begins a listing and then fails, for whatever reason, marks it as incomplete.
+  claim result == 0
+    or listing.attributes_text never called
+    or io.write_stdout("# incomplete") called
+
   command = cli.read<Command>("splash") catch e { return cli.report(e) }
   run(command) catch e {
     return match e {

@@ -902,3 +902,43 @@ test "a dump that meets damage is marked, and deleting the mark salvages the res
     expect run_command("dump in.splash") == CommandResult { stdout: first_frame }
   })
 }
+
+// A dump of the impact has to print all of it, or nothing, or else whole frames and then the mark.
+fn check_dump(result: CommandResult) {
+  if result.exit_code == 0 {
+    expect result == CommandResult { stdout: impact }
+    return
+  }
+
+  if not result.stdout.is_empty() {
+    expect result.stdout.ends_with("\n# incomplete")
+    printed = result.stdout.trim_suffix("# incomplete")
+    expect printed == impact or impact.starts_with("{printed}frame ")
+  }
+
+  write_file("dumped.txt", result.stdout)
+  expect run_command("pack dumped.txt out.splash").exit_code == 1
+}
+
+test "wherever a cache is damaged, pack refuses its dump" with scenarios {
+  with_packed(impact, () => {
+    var bytes = read_file_bytes("in.splash") else panic("it was packed")
+    for at in 0..bytes.size {
+      bytes[at] ^= 1
+      write_file("in.splash", bytes)
+      check_dump(run_command("dump in.splash"))
+      bytes[at] ^= 1
+    }
+  })
+}
+
+test "whichever read of a cache fails, pack refuses its dump" with scenarios {
+  with_packed(impact, () => {
+    calls = each(0..=60)
+    main_host().edit_disk(disk => disk.failing_calls = [calls])
+    result = run_command("dump in.splash")
+    if calls == 60 { expect result.exit_code == 0 }  // So no read was left out.
+    main_host().edit_disk(disk => disk.failing_calls = [])
+    check_dump(result)
+  })
+}
