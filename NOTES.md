@@ -33,6 +33,7 @@
     downward velocities.
 15. A droplet that isn't below the floor comes out just as it would without one.
 16. A regular file that's neither empty nor a cache is never overwritten.
+17. A `dump` that reports damage never prints a listing that `pack` accepts.
 
 ## Other rules
 - Droplets may come in any order within a frame, and frames may come in any order within a file.
@@ -82,4 +83,5 @@
   without reacting to the first.
 - `retime` prints its summary after it has saved. If that can't be written, it exits with 3 and the
   new cache stays.
-- `dump` prints as it reads, so it may print some frames before it reports a damaged one.
+- `dump` prints as it reads, so it may print some frames before it reports a damaged one. Its
+  message comes before `# incomplete`, so that stays last even if both streams go to one place.

@@ -102,6 +102,10 @@ to 9 decimal places. An extra attribute is a 32-bit `float` or a 64-bit `int`, s
 `pack` refuses a listing whose last line doesn't end in a newline, since it may have been cut short. A
 listing has no end mark, so a cut right after a newline can't be noticed.
 
+So if `dump` has printed anything and then can't read on, it ends its output with `# incomplete` and no
+newline, which `pack` refuses. Deleting that line salvages the frames above it. A `dump` that's killed,
+runs out of memory or can't write its output can't add that line.
+
 ## What's proved
 These hold for every input, in a run that doesn't panic or run out of memory. It isn't proved that a
 run never does, though no sum, index or conversion in [src/cache.stet](src/cache.stet) can fail.
@@ -169,12 +173,13 @@ In a preview, these apply to the droplets that are kept.
 
 **Files**
 - A file is only saved after a check that it isn't the input, and another that it isn't the curve.
-  Those checks can't see through a pipe, so `splash dump a | splash pack /dev/stdin a` replaces `a`,
-  even if `dump` fails partway. That a failed `pack` or `retime` leaves no half-written cache is only
-  tested.
+  Those checks can't see through a pipe, so `splash dump a | splash pack /dev/stdin a` replaces `a`.
+  That a failed `pack` or `retime` leaves no half-written cache is only tested.
 - A save only starts after a check that the output isn't a regular file, or is empty, or begins with a
   cache's signature. The second check, after the last frame, is only tested.
 - `plan` changes no file.
+- A `dump` that has begun its listing and then reports a failure tries to print `# incomplete`. That
+  this comes last, and that `pack` refuses it, is only tested.
 - A `pack` that succeeds gives every line that it reads to the parser, up to the listing's end. Every
   frame that the parser starts is encoded, once and in order, whatever its size. That the frame has
   all of its lines' droplets and values is only tested.

@@ -10,6 +10,9 @@
 import ./frames { Attribute, Column, Droplet, Float, Frame, Identity, Kind, Name, Time }
 import ./text_lines { Mistake, not_a }
 
+// What ends a listing that couldn't be finished. It has no newline, so it's refused when it's read.
+pub const incomplete_mark = "# incomplete"
+
 // How many values a droplet's line has before its extra attributes.
 const fixed_values = 8
 

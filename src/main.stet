@@ -390,15 +390,16 @@ fn read_whole_line(edit lines: io.Reader, kind_of_file: Str, line_number: Int) -
   line
 }
 
-fn dump(input: Path) {
+fn dump(input: Path, edit has_begun_listing: Bool) {
   recording = cache_file.open(input)
+  has_begun_listing = true
   io.with_stdout(add => {
     add(listing.attributes_text(recording.attributes))
     recording.each_frame(frame => add(listing.frame_text(frame)))
   })
 }
 
-fn run(command: Command) {
+fn run(command: Command, edit has_begun_listing: Bool) {
   // Each block that's encoded is written once, before the next is encoded, and nothing else is.
   claim before cache.block(_, _) { write_block.calls.size == cache.block.calls.size }
   claim before write_block(bytes, _) { is_latest_block(bytes) }
@@ -413,7 +414,7 @@ fn run(command: Command) {
     :retime(input, output, options) => retime(input.path(), output.path(), options)
     :plan(input, curve_file) => print_plan(input.path(), curve_file.path())
     :pack(input, output) => pack(input.path(), output.path())
-    :dump(input) => dump(input.path())
+    :dump(input) => dump(input.path(), edit has_begun_listing)
   }
 }
 
@@ -446,8 +447,9 @@ fn main() -> u8 {
     or io.write_stdout("# incomplete") called
 
   command = cli.read<Command>("splash") catch e { return cli.report(e) }
-  run(command) catch e {
-    return match e {
+  var has_begun_listing = false
+  run(command, edit has_begun_listing) catch e {
+    exit_code = match e {
       text_lines.Mistake(mistake) => report(invalid_input, "{command.text_name()}: {mistake}")
       curve.NoKeys(_) => report(invalid_input, "{command.text_name()}: the curve has no keys")
       cache_file.Damage(damage) => report(invalid_input, "{command.input_name()}: {damage}")
@@ -459,6 +461,14 @@ fn main() -> u8 {
       io.Error(error) if error.reason is :canceled => file_failure  // It ends by its signal.
       io.Error(error) => report(file_failure, "{error.unquoted()}")
     }
+
+    // This comes after the message, which under `2>&1` would make it a whole comment. If it can't
+    // be written, the failure that was reported still stands.
+    if has_begun_listing {
+      io.write_stdout(listing.incomplete_mark) catch _ {}
+    }
+
+    return exit_code
   }
 
   0

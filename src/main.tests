@@ -912,8 +912,10 @@ fn check_dump(result: CommandResult) {
 
   if not result.stdout.is_empty() {
     expect result.stdout.ends_with("\n# incomplete")
-    printed = result.stdout.trim_suffix("# incomplete")
-    expect printed == impact or impact.starts_with("{printed}frame ")
+
+    // A frame whose time is damaged is met out of its turn, so later ones may be printed.
+    printed = result.stdout.trim_suffix("# incomplete").split_text("frame ").list()
+    expect printed == impact.split_text("frame ").filter(part => printed.has(part))
   }
 
   write_file("dumped.txt", result.stdout)
