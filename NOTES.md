@@ -74,6 +74,7 @@
 - A last line without a newline is reported in place of any other mistake in that line, even if it's a
   comment, or has only spaces or a byte-order mark. A mistake that was found before it is reported
   instead.
+- A change to a listing or a curve is reported in place of any mistake that was found in its lines.
 - A cache has to be a regular file, since its frames are read out of order. A listing or a curve may
   be a pipe.
 - An output that isn't a cache is refused before any droplets are read, but after the curve and the

@@ -103,8 +103,22 @@ to 9 decimal places. An extra attribute is a 32-bit `float` or a 64-bit `int`, s
 listing has no end mark, so a cut right after a newline can't be noticed.
 
 So if `dump` has printed anything and then can't read on, it ends its output with `# incomplete` and no
-newline, which `pack` refuses. Deleting that line salvages the frames above it. A `dump` that's killed,
-runs out of memory or can't write its output can't add that line.
+newline, which `pack` refuses. Deleting that line salvages the frames above it, though if the cache has
+changed they may be from two takes. A `dump` that's killed, runs out of memory or can't write its output
+can't add that line.
+
+## Inputs that change
+If a listing, a curve or a cache is a regular file, and is seen to change between being opened and being
+read to its end, the run says that it "has changed", exits with 3 and leaves the output as it was. A
+change to a cache may be reported as damage instead. Replacing an input by `mv` is safe, since the run
+goes on reading the old file.
+
+Only the file's size and modification time are compared, so these aren't noticed:
+- A file that's half written, if its writer pauses for as long as it's being read.
+- A change that keeps both. That may be one within a tick of the disk's clock (a few milliseconds, or
+  2 s on FAT), one that puts the time back, a write through a memory mapping, or one that a network disk
+  is slow to show.
+- Any change to a file that comes through a pipe.
 
 ## What's proved
 These hold for every input, in a run that doesn't panic or run out of memory. It isn't proved that a
@@ -188,12 +202,11 @@ In a preview, these apply to the droplets that are kept.
   to the save (`write_block` in [src/main.stet](src/main.stet)) is only tested.
 
 ## What's checked on every run
-`plan` is an exception: it checks neither a frame's droplets nor its checksum, nor whether the cache
-changed.
+`plan` is an exception: it checks neither a frame's droplets nor its checksum.
 - A recorded frame is refused if it has a droplet before its birth, or the same number twice. It's
   proved that this check refuses no other frame.
-- Each block's checksum, that no two frames have one time, and that the cache didn't change while its
-  frames were read.
+- Each block's checksum, and that no two frames have one time.
+- That no input was [seen to change](#inputs-that-change) while it was read.
 - That old frames reach the retimer in order of time, with the same kinds of attributes, and that no
   new frame is due before the first. Only a bug could break these, so the program would panic.
 
@@ -210,6 +223,7 @@ changed.
   through `pack` and `retime`, and every byte of the output is checked.
 - That a kill, a power cut or a failing disk leaves the old output or the new one, and that a link to
   the input or the curve is recognized as one.
+- That a change to an input is noticed, before whichever file operation it comes.
 - That a run which a signal stops removes its unfinished output.
 
 Whole runs are compared with a model that knows each droplet's real life, with one of irregular

@@ -2,6 +2,7 @@
 import io
 import ./cache { Problem, Tag }
 import ./frames { Attribute, Frame, Time }
+import ./watched
 
 // What's wrong with a file, and the offset of the block that has the fault.
 pub data Damage { offset: Size, fault: Fault }
@@ -22,7 +23,11 @@ data Block { tag: Tag, offset: Size, size: Size }
 
 data Entry { time: Time, block: Block }
 
-pub type Recording { file: io.File, pub readonly attributes: List<Attribute>, entries: List<Entry> }
+pub type Recording {
+  source: watched.File,
+  pub readonly attributes: List<Attribute>,
+  entries: List<Entry>,
+}
   claim every i in 1..@entries.size { @entries[i - 1].time < @entries[i].time }
 
 pub fn has_signature(file: io.File) -> Bool {
@@ -31,7 +36,8 @@ pub fn has_signature(file: io.File) -> Bool {
 
 // Finds every frame, but doesn't read their droplets yet.
 pub fn open(path: Path) -> Recording {
-  file = io.open(path)
+  source = watched.open(path)
+  file = source.file
   if not has_signature(file) { fail damage(0, :not_a_cache) }
 
   var block = find_block(file, cache.signature.size)
@@ -54,7 +60,8 @@ pub fn open(path: Path) -> Recording {
     }
   }
 
-  Recording { file, attributes, entries }
+  source.check_unchanged()
+  Recording { source, attributes, entries }
 }
 
 // Returns the times of the frames, in rising order.
@@ -64,13 +71,14 @@ pub fn Recording.times(self) -> List<Time> { @entries.map(entry => entry.time) }
 pub fn Recording.each_frame<E>(self, visit: fn(take Frame) fails E) {
   claim if succeeds { cache.decode_frame.calls.size == @entries.size }
 
-  @file.fail_if_changed(() => {
-    for entry in @entries {
-      frame = decode(@file, entry.block, :frame, bytes => cache.decode_frame(bytes, @attributes))
-      if frame.time != entry.time { fail @file.error(:changed) }
-      visit(frame)
-    }
-  })
+  file = @source.file
+  for entry in @entries {
+    frame = decode(file, entry.block, :frame, bytes => cache.decode_frame(bytes, @attributes))
+    if frame.time != entry.time { fail file.error(:changed) }
+    visit(frame)
+  }
+
+  @source.check_unchanged()
 }
 
 fn damage(offset: Size, problem: Problem) -> Damage { Damage { offset, fault: :format(problem) } }

@@ -16,6 +16,7 @@ import ./retimer { Retimer, is_retimed }
 import ./schedule { Pace, Schedule }
 import ./text_lines
 import ./thinning { Fraction }
+import ./watched
 
 // A cache is only ever saved whole, and never over the file that it's made from.
 claim never uses files except [files.read, save_cache]
@@ -323,13 +324,15 @@ fn write_plan(planned: Schedule, first_number: Int, add: fn([u8]) fails io.Error
 }
 
 fn pack(input: Path, output: Path) {
-  claim before save_cache(protected, _, _) { last io.reader(protected) returned _ }
+  claim before save_cache(protected, _, _) { last watched.open(protected) returned _ }
 
   claim if succeeds { write_listing returned _ }
   claim never uses cache.encode_frame except [write_listing]
 
-  var lines = io.reader(input)
-  save_cache(input, output, add => write_listing(edit lines, bytes => add(bytes)))
+  source = watched.open(input)
+  save_cache(input, output, add => {
+    source.read_in_order((edit lines) => write_listing(edit lines, bytes => add(bytes)))
+  })
 }
 
 fn write_listing(edit lines: io.Reader, add: fn([u8]) fails io.Error) {
@@ -372,7 +375,11 @@ fn write_listing(edit lines: io.Reader, add: fn([u8]) fails io.Error) {
 }
 
 fn read_curve(path: Path) -> Curve {
-  var lines = io.reader(path), keys = List<Key>(), line_number = 1
+  watched.open(path).read_in_order((edit lines) => parse_curve(edit lines))
+}
+
+fn parse_curve(edit lines: io.Reader) -> Curve {
+  var keys = List<Key>(), line_number = 1
   while read_whole_line(edit lines, "curve", line_number) is some(line) {
     if curve.parse_key(line, line_number) is some(key) { keys.push(key) }
     line_number += 1
