@@ -1030,3 +1030,25 @@ test "whenever an input changes, a run uses one version of it or says so" with s
     }
   })
 }
+
+// ## Births that waver
+
+const waver = "attributes bounces:int\nframe 2\n1 0.5  4 0 0  0 0 0  2\n"
+  + "frame 1\n1 0.500001  0 0 0  0 0 0  1\n"
+
+test "retime refuses a droplet whose birth wavers, and the other commands accept it"
+    with scenarios {
+  with_packed(waver, () => {
+    write_file("out.splash", old_cache)
+    expect run_command("retime in.splash out.splash --slow 4 {each("", "--keep 0")}") == failure(
+      1,
+      "in.splash: droplet 1 has two births: 0.500001 s in the frame at 1 s, "
+        + "and 0.5 s in the frame at 2 s",
+    )
+    expect read_file_bytes("out.splash") == copy old_cache.bytes
+
+    write_file("ramp.txt", "1 1\n2 2\n")
+    expect run_command("plan in.splash ramp.txt").exit_code == 0
+    expect run_command("dump in.splash").exit_code == 0
+  })
+}
