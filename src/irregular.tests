@@ -53,6 +53,43 @@ pub fn record(kinds: [Kind], start: Start, beat: Beat, edit rng: Rng) -> List<Sh
   shots
 }
 
+// Gives some droplets a new birth from one frame on. It's so many nanoseconds before the previous
+// frame, on one side or the other of the limit for reuse.
+pub fn shift_births(edit shots: List<Shot>, edit rng: Rng) {
+  for i in 1..shots.size {
+    number = rng.below(8)
+    birth = shots[i - 1].time - [0, 999, 1000, 1001, second][rng.below(5)]
+    was = shots[i].samples.first_where(sample => sample.number == number)?.birth
+    for edit shot in shots[i..] {
+      for edit sample in shot.samples {
+        if sample.number == number and sample.birth == was { sample.birth = birth }
+      }
+    }
+  }
+}
+
+// Describes each number that neighboring frames give to two droplets which were alive at once.
+pub fn two_births(shots: [Shot]) -> List<Text> {
+  var found = List<Text>()
+  for i in 1..shots.size {
+    (earlier, later) = (shots[i - 1], shots[i])
+    for a in earlier.samples {
+      for b in later.samples {
+        if a.number == b.number and a.birth != b.birth and earlier.time - b.birth > 1000 {
+          found.push("droplet {a.number} has two births: {seen(a, earlier)}, and {seen(b, later)}")
+        }
+      }
+    }
+  }
+
+  found
+}
+
+fn seen(sample: Sample, shot: Shot) -> Text {
+  (birth, time) = (decimal.text(sample.birth, 9), decimal.text(shot.time, 9))
+  "{birth.without_trailing_zeros()} s in the frame at {time.without_trailing_zeros()} s"
+}
+
 fn random_sample(number: Int, birth: Int, kinds: [Kind], beat: Beat, edit rng: Rng) -> Sample {
   // A velocity covers about as much ground in a gap as the positions do, so that both matter.
   axes = List.filled_by(3, _ => Axis {

@@ -1052,3 +1052,38 @@ test "retime refuses a droplet whose birth wavers, and the other commands accept
     expect run_command("dump in.splash").exit_code == 0
   })
 }
+
+test "with any options, retime refuses just the recordings that have two births" (
+  beat: Beat,
+  seed: u64,
+) with scenarios {
+  var rng = random.new(seed), recorded = irregular.record([], :zero, beat, edit rng)
+  if recorded.is_empty() { return }
+  irregular.shift_births(edit recorded, edit rng)
+  refusals = irregular.two_births(recorded).map(fault => failure(1, "in.splash: {fault}"))
+  var shuffled = copy recorded
+  rng.shuffle(edit shuffled)
+
+  with_packed(irregular.write([], shuffled), () => {
+    write_file("first.txt", "1 0\n")
+
+    // All but the first two skip some of the droplets or frames.
+    for options in [
+      "", "--slow 3 --floor 0", "--keep 0.25", "--keep 0", "--slow 1/9", "--fps 0.01",
+      "--curve first.txt",
+    ] {
+      write_file("out.splash", old_cache)
+      result = run_command("retime in.splash out.splash {options}")
+      if refusals.is_empty() {
+        expect result.exit_code == 0
+      } else {
+        expect refusals.has(result) and read_file_bytes("out.splash") == copy old_cache.bytes
+      }
+    }
+
+    // A smaller overlap counts as reuse.
+    if refusals.is_empty() {
+      check_run([], recorded, "--slow 3", irregular.slowed_times(recorded, 3, 1))
+    }
+  })
+}
