@@ -42,6 +42,8 @@
 - A droplet lasts until the first recorded frame that lacks it, or until the birth of another that
   has its number in that frame.
 - A cache is refused if a recorded frame shows a droplet before its birth.
+- Of several numbers with two births, `retime` reports the lowest in the earliest gap. Only neighbors
+  are compared, so a result that skips a frame may have two births though its recording didn't.
 - A droplet that one frame misses, though the frames on both sides have it, is absent from that frame
   alone. It blinks there as it did in the recording.
 - The last old frame is left out if no new time falls on it or snaps to it, and with `--fps` or
@@ -52,7 +54,7 @@
 - A frame on an old one keeps the old order of droplets. One in a gap has the earlier frame's order,
   and then the droplets with new numbers.
 - A droplet that a frame lacks, though it was already born, appears right after that frame if the
-  next one has it. It displaces any other droplet with its number.
+  next one has it. It displaces any other droplet with its number, unless that's refused as two births.
 - Along an axis on which its velocity doesn't change sign, a droplet stays between its two recorded
   positions, unless a floor lifts it.
 - Where a value would come out infinite or NaN, the droplet's recorded value is held instead.

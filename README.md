@@ -30,8 +30,15 @@ and the later in a tie. Nothing snaps when N is above 100,000, or with `--slow`.
 Between two frames, a droplet follows a curve that fits its positions and velocities, and is exact
 for free fall. Its velocity and float attributes are blended, and its whole numbers keep their
 earlier values. One that's just been born, or is about to die, moves in a straight line. Only two
-old frames are in memory at once: with 2 million droplets in each, a run takes about 400 MB, and
+old frames are in memory at once: with 2 million droplets in each, a run takes about 430 MB, and
 about half a second for each new frame.
+
+`retime` refuses a cache, with "two births", if two neighboring frames have one number with different
+births, and the later frame's droplet was born more than 1,000 ns before the earlier frame. That's most
+likely one droplet whose birth wavers, as when it's worked out as time minus age. It's refused with any
+options, even ones that skip that droplet or those frames. `pack`, `dump` and `plan` accept such a cache,
+so that it can be repaired. Smaller overlaps count as reuse of the number, so a birth that wavers isn't
+noticed in the gap after a frame that's within about a microsecond of it.
 
 The exit code is 1 for an invalid cache, listing or curve, 2 for a wrong command line or an output
 that mustn't be replaced, and 3 if a file can't be read or written. Ctrl-C, SIGTERM or SIGHUP stops a
@@ -205,6 +212,7 @@ In a preview, these apply to the droplets that are kept.
 `plan` is an exception: it checks neither a frame's droplets nor its checksum.
 - A recorded frame is refused if it has a droplet before its birth, or the same number twice. It's
   proved that this check refuses no other frame.
+- `retime` refuses neighboring frames that give a number two births.
 - Each block's checksum, and that no two frames have one time.
 - That no input was [seen to change](#inputs-that-change) while it was read.
 - That old frames reach the retimer in order of time, with the same kinds of attributes, and that no

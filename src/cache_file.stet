@@ -24,7 +24,7 @@ data Block { tag: Tag, offset: Size, size: Size }
 data Entry { time: Time, block: Block }
 
 pub type Recording {
-  source: watched.File,
+  pub readonly source: watched.File,
   pub readonly attributes: List<Attribute>,
   entries: List<Entry>,
 }

@@ -4,6 +4,7 @@ import io
 import sockets
 import system
 import tasks
+import ./births
 import ./cache
 import ./cache_file
 import ./curve { Curve, Key }
@@ -209,11 +210,16 @@ fn retime(input: Path, output: Path, options: Retiming) {
   pace: Pace = if curve_file is some(path) { :along(read_curve(path)) } else { options.pace() }
   recording = cache_file.open(input)
   old_times = recording.times()
-  var retimer = Retimer(Schedule(old_times, pace))
+  var retimer = Retimer(Schedule(old_times, pace)), checker = births.Checker()
   save_cache(input, output, add => {
     add(cache.encode_start(recording.attributes))
     recording.each_frame(frame => {
       stop_if_interrupted(output)
+      checker.add(frame) catch two_births {
+        recording.source.check_unchanged()  // They may be from two takes.
+        fail two_births
+      }
+
       write_frames_up_to(
         thinning.thin(frame, options.keep else 1),
         edit retimer,
@@ -460,6 +466,7 @@ fn main() -> u8 {
       text_lines.Mistake(mistake) => report(invalid_input, "{command.text_name()}: {mistake}")
       curve.NoKeys(_) => report(invalid_input, "{command.text_name()}: the curve has no keys")
       cache_file.Damage(damage) => report(invalid_input, "{command.input_name()}: {damage}")
+      births.TwoBirths(fault) => report(invalid_input, "{command.input_name()}: {fault}")
       OutputIsInput(_) => report(invalid_command, "the output would overwrite the input")
       OutputIsCurve(_) => report(invalid_command, "the output would overwrite the curve")
       OutputIsNotCache(output) =>

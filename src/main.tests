@@ -954,7 +954,7 @@ fn padded(lines: [Text]) -> Text { lines.join("\n#{" ".repeat(3000)}\n") + "\n" 
 // Writes the listing, cache and curve of one take of a shot. Only take 3 has other times.
 fn write_take(n: Int) {
   times: List<Text> = if n == 3 { ["0.1", "1.1", "2"] } else { ["0", "1", "2"] }
-  shots = times.map(time => "frame {time}\n1 0  0 {n} 0  0 0 0  {n}")
+  shots = times.map(time => "frame {time}\n1 -{n}  0 {n} 0  0 0 0  {n}")
   write_file("in.txt", padded(["attributes take{n}:int"] + shots))
   write_file("ramp.txt", padded(["1 0.{n}", "2 1.{n}", "3 1.9{n}"]))
   expect run_command("pack in.txt in.splash") == CommandResult {}
