@@ -788,10 +788,43 @@ test "without thinning, a frame on an old one keeps its values below the floor" 
   })
 }
 
-test "a preview is lifted in every frame, and lifting one doesn't change the next" with scenarios {
+test "a preview keeps a recorded dip, and its gap is worked out from that" with scenarios {
   with_packed(sunk, () => {
     expect retimed("--slow 4/3 --floor 0 --keep 0.5")
-      == "attributes\nframe 0\n1 0  0 0 0  0 0 0\nframe 0.75\n1 0  0 1.0625 0  0 6.5 0\n"
+      == "attributes\nframe 0\n1 0  0 -1 0  0 -1 0\nframe 0.75\n1 0  0 1.0625 0  0 6.5 0\n"
+  })
+}
+
+// Droplet 1 is recorded below the floor twice. Droplet 2's number is reused, with the most overlap.
+const dipped = """
+  attributes bounces:int
+  frame 0
+  1 0  0 -0.5 0  0 -1 0  0
+  2 -1  3 1 0  0 0 0  5
+  frame 1
+  1 0  0 -0.25 0  0 -1 0  1
+  2 -0.000001  8 -1 0  2 -1 0  7
+
+  """
+
+test "a preview shows the dips that the full result has" with scenarios {
+  with_packed(dipped, () => {
+    write_file("out.splash", "")
+    expect run_command("retime in.splash out.splash --slow 2 --floor 0 {each("", "--keep 0.999")}")
+      == CommandResult { stdout: "wrote 3 frames from 2\n" }
+    expect run_command("dump out.splash").stdout == """
+      attributes bounces:int
+      frame 0
+      1 0  0 -0.5 0  0 -1 0  0
+      2 -1  3 1 0  0 0 0  5
+      frame 0.5
+      1 0  0 0 0  0 0 0  0
+      2 -0.000001  7 0 0  2 0 0  7
+      frame 1
+      1 0  0 -0.25 0  0 -1 0  1
+      2 -0.000001  8 -1 0  2 -1 0  7
+
+      """
   })
 }
 
@@ -818,7 +851,7 @@ test "a whole run with a floor is the run without one, lifted" (
     options = "--slow {parts} {preview.option}"
     plain = irregular.parse(kinds, retimed(options)) else panic("dump prints a listing")
     expected = plain.map(shot => {
-      is_exact = preview is :whole and recorded.any(earlier => earlier.time == shot.time)
+      is_exact = recorded.any(earlier => earlier.time == shot.time)
       if is_exact { shot } else { irregular.lifted(shot, F32(level)) }
     })
 

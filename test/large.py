@@ -112,4 +112,6 @@ for index, payload in enumerate(floored):
         assert rows(payload) == [lifted(row) for row in rows(slowed[index])]
 
 floored_preview = retime("--slow", str(SLOW), "--keep", "0.1", "--floor", str(FLOOR))
-assert [rows(payload) for payload in floored_preview] == [list(map(lifted, rows(payload))) for payload in preview]
+assert [rows(payload) for payload in floored_preview] == [
+    [row for row in rows(payload) if row[0][0] in kept] for payload in floored
+], "a preview is the full result with some droplets left out"
