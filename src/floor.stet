@@ -24,7 +24,7 @@ pub spec fn is_lifted(made: Frame, frame: Frame, floor: Floor) -> Bool {
     and every row, droplet in frame.droplets { made.droplets[row] == lifted(droplet, floor) }
 }
 
-spec fn lifted(droplet: Droplet, floor: Floor) -> Droplet {
+pub spec fn lifted(droplet: Droplet, floor: Floor) -> Droplet {
   if not is_below(droplet, floor) { return droplet }
   Droplet { identity, position, velocity } = droplet
   rise = if is_moving_down(droplet) { Float.of(0) } else { velocity[1] }

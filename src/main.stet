@@ -13,7 +13,7 @@ import ./frames { Frame }
 import ./listing
 import ./plan
 import ./ratio { Ratio }
-import ./retimer { Retimer, is_retimed }
+import ./retimer { Retimer, is_written }
 import ./schedule { Pace, Schedule }
 import ./text_lines
 import ./thinning { Fraction }
@@ -158,8 +158,7 @@ fn retime(input: Path, output: Path, options: Retiming) {
   claim before write_frames_up_to(frame, _, _, _) {
     last cache.decode_frame returned recorded and match options.keep {
       none => identical(frame, recorded)
-      some(fraction) =>
-        frame.time == recorded.time and frame.rows() == thinning.thinned(recorded.rows(), fraction)
+      some(fraction) => thinning.is_thinned(frame, recorded, fraction)
     }
   }
 
@@ -240,22 +239,14 @@ fn write_frames_up_to(
   options: Retiming,
   add: fn([u8]) fails io.Error,
 ) {
-  // Without thinning, a frame that falls on an old one is an exact copy of it, floor or no floor.
+  // What's written doesn't depend on --keep, so previews.stet can compare a preview with the whole.
   claim before cache.encode_frame(made) {
-    if (options.keep else 1) == 1 and made.time == old frame.time { identical(made, old frame) }
+    is_written(made, old retimer.previous, old frame, options.floor)
   }
 
-  // A floor lifts every other frame. What it lifts is the frame that there'd be without one.
+  // A frame that falls on an old one is an exact copy of it, floor or no floor.
   claim before cache.encode_frame(made) {
-    if options.floor is some(level)
-        and ((options.keep else 1) != 1 or made.time != old frame.time) {
-      any unlifted: Frame {
-        is_retimed(unlifted, old retimer.previous, old frame)
-          and floor.is_lifted(made, unlifted, level)
-      }
-    } else {
-      is_retimed(made, old retimer.previous, old frame)
-    }
+    if made.time == old frame.time { identical(made, old frame) }
   }
 
   // Each has the schedule's next time, and the retimer counts none that wasn't encoded.

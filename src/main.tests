@@ -1120,3 +1120,33 @@ test "with any options, retime refuses just the recordings that have two births"
     }
   })
 }
+
+// ## Previews
+
+table Pacing | option: Str {
+  unchanged  | ""
+  slowed     | "--slow 3"
+  skipping   | "--slow 2/3"
+  at_a_rate  | "--fps 24"
+  keyed      | "--curve curve.txt"
+}
+
+test "with any options, a preview is the full result with some droplets left out" (
+  kinds: Kinds,
+  pacing: Pacing,
+  level: Level?,
+  seed: u64,
+) with scenarios {
+  var rng = random.new(seed)
+  recorded = irregular.record(kinds, :zero, :usual, edit rng)
+  [_, second, ..] = recorded else return
+  options = pacing.option + (level.map(height => " --floor {height}") else "")
+  with_packed(irregular.write(kinds, recorded), () => {
+    write_file("curve.txt", "1 0\n5 {frames.seconds_text(second.time)}\n")
+    full = retimed(options).lines().map(line => "{line}")
+    for (fraction, numbers) in [("0", ""), ("0.25", "13456"), ("0.999", "01234567")] {
+      expect retimed("{options} --keep {fraction}").lines().map(line => "{line}")
+        == full.filter(line => not line[0].is_digit() or numbers.has(line[0]))
+    }
+  })
+}

@@ -1,11 +1,69 @@
 // `retime` thins the old frames and then blends them, which is quicker than the other way round.
 // This proves that it makes no difference. None of it runs.
 import ./blending
+import ./floor { Floor }
 import ./frames { Frame, Row, Time }
 import ./gaps { Gap }
 import ./motion { Instant }
 import ./plain
-import ./thinning { Fraction, is_kept, thin, thinned }
+import ./retimer { is_written }
+import ./thinning { Fraction, is_kept, is_thinned, thin, thinned }
+
+// With any floor or none, each frame of a preview has just the full frame's chosen droplets, in the
+// same order and with the same values. `retime` is proved to write only frames like these.
+pub proof fn is_part_of_the_full_result(
+  full: Frame,
+  preview: Frame,
+  earlier: Frame?,
+  later: Frame,
+  thin_earlier: Frame?,
+  thin_later: Frame,
+  fraction: Fraction,
+  level: Floor?,
+) {
+  require is_thinned(thin_later, later, fraction)
+  require earlier is not some(whole)
+    or (thin_earlier is some(kept) and is_thinned(kept, whole, fraction))
+  require is_written(full, earlier, later, level)
+  require is_written(preview, thin_earlier, thin_later, level) and preview.time == full.time
+
+  claim preview.rows() == thinned(full.rows(), fraction)
+
+  if earlier is some(whole) and full.time != later.time {
+    instant = Instant(whole.time, full.time, later.time)
+    either_order(whole.rows(), later.rows(), full.time, instant, fraction)
+    if level is some(height) and thin_earlier is some(kept) {
+      rows = plain.rows_between(whole.rows(), later.rows(), full.time, instant)
+      lifts_each_row(full, whole, later, height)
+      lifts_each_row(preview, kept, thin_later, height)
+      lifting_keeps_the_choice(rows, height, fraction)
+    }
+  }
+}
+
+spec fn lifted_rows(rows: [Row], level: Floor) -> List<Row> {
+  rows.map(row => Row { ..row, droplet: floor.lifted(row.droplet, level) })
+}
+
+proof fn lifts_each_row(made: Frame, earlier: Frame, later: Frame, level: Floor) {
+  require earlier.time < made.time < later.time and is_written(made, earlier, later, level)
+
+  spec instant = Instant(earlier.time, made.time, later.time)
+  claim made.rows()
+    == lifted_rows(plain.rows_between(earlier.rows(), later.rows(), made.time, instant), level)
+
+  prove every unlifted: Frame {
+    if floor.is_lifted(made, unlifted, level) { made.rows() == lifted_rows(unlifted.rows(), level) }
+  }
+}
+
+proof fn lifting_keeps_the_choice(rows: [Row], level: Floor, fraction: Fraction) {
+  claim lifted_rows(thinned(rows, fraction), level) == thinned(lifted_rows(rows, level), fraction)
+
+  if not rows.is_empty() {
+    lifting_keeps_the_choice(rows[..rows.size - 1], level, fraction)
+  }
+}
 
 // Inside a gap, a preview has just the full frame's chosen droplets, in the same order and with the
 // same values.

@@ -1,5 +1,6 @@
 // Turns a stream of old frames into a stream of new ones. It holds only the last old frame.
 import ./blending
+import ./floor { Floor }
 import ./frames { Frame, Time }
 import ./gaps { Gap }
 import ./motion { Instant }
@@ -32,6 +33,17 @@ pub spec fn is_retimed(made: Frame, previous: Frame?, later: Frame) -> Bool {
       made.time,
       Instant(earlier.time, made.time, later.time),
     )
+}
+
+// The same, with a floor. That lifts each frame in a gap, and none that falls on an old one.
+pub spec fn is_written(made: Frame, previous: Frame?, later: Frame, level: Floor?) -> Bool {
+  if level is some(height) and made.time != later.time {
+    any unlifted: Frame {
+      is_retimed(unlifted, previous, later) and floor.is_lifted(made, unlifted, height)
+    }
+  } else {
+    is_retimed(made, previous, later)
+  }
 }
 
 // Takes the next old frame, and emits the new ones up to its time.

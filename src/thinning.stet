@@ -51,6 +51,10 @@ pub spec fn thinned(rows: [Row], fraction: Fraction) -> List<Row> {
   rows.filter(row => is_kept(row.droplet.identity.number, fraction))
 }
 
+pub spec fn is_thinned(kept: Frame, whole: Frame, fraction: Fraction) -> Bool {
+  kept.time == whole.time and kept.rows() == thinned(whole.rows(), fraction)
+}
+
 spec fn is_same_row(a: Frame, a_row: Int, b: Frame, b_row: Int) -> Bool {
   a.droplets[a_row] == b.droplets[b_row] and every c in 0..a.columns.size {
     match (a.columns[c], b.columns[c]) {
