@@ -1,16 +1,7 @@
 # Notes
 
 ## Open questions about the spec
-- **Should `--floor` lift a droplet that the simulation itself recorded below the floor?** The floor's
-  ticket lifts every droplet that would come out below it. But rule 4, which is in SPEC.md and which
-  that ticket doesn't name, keeps the old values in a frame that falls on an old one. Rule 4 wins
-  wherever it applies, so without thinning such a frame isn't lifted. That has three effects:
-  - A droplet that was recorded below the floor dips there in those frames, and is lifted between them.
-  - `--floor` changes nothing in a run that doesn't thin and has only such frames, as with no other
-    option.
-  - Rule 4 doesn't cover a preview, so that's lifted in every frame, and doesn't show those dips.
-
-  If rule 4 may read "without thinning or a floor", all three go away.
+None.
 
 ## Rules that must always hold
 1. A droplet never appears before its birth.
@@ -34,6 +25,7 @@
 15. A droplet that isn't below the floor comes out just as it would without one.
 16. A regular file that's neither empty nor a cache is never overwritten.
 17. A `dump` that reports damage never prints a listing that `pack` accepts.
+18. With any options, a preview is exactly the full result with some droplets left out.
 
 ## Other rules
 - Droplets may come in any order within a frame, and frames may come in any order within a file.
@@ -61,10 +53,7 @@
 - A NaN keeps its bits through `retime`, but a listing shows every NaN alike.
 - A floor lifts a height of -Infinity too. A lifted droplet whose vertical velocity is -0 or NaN isn't
   moving down, so it keeps that. A height of -0 is exactly on a floor at 0.
-- `--keep 1` isn't thinning, and any smaller fraction is, even if it happens to keep every droplet.
-- A preview is exactly the full result with some droplets left out, except that a floor also lifts
-  its frames that fall on old ones. Thinning a preview again by the same fraction, or a larger one,
-  removes nothing more.
+- Thinning a preview again by the same fraction, or a larger one, removes nothing more.
 - A cache or a listing is refused if two frames have one time, or two droplets of a frame have one
   number. Times have to be within 4e9 seconds of 0, and a listing's times are never rounded.
 - A key's time has to be within 4e9 seconds of 0 too, once it's rounded. The limit of 10 microseconds

@@ -19,7 +19,7 @@ Build it with `stet build -o tmp/splash`, and then try:
 | `--slow N` | Makes N frames for each old one, so that the splash plays N times slower. N may be `4`, `2.5` or `10/3`, and below 1 it skips frames. The default is 1. |
 | `--fps N` | Instead, makes N evenly spaced frames for each simulated second, counting from time 0. |
 | `--curve CURVE` | Instead, makes one frame for each frame number of a [retime curve](#retime-curves), which may be a file or a pipe. |
-| `--keep FRACTION` | Keeps about this fraction of the droplets, and the same ones in every frame and every run. |
+| `--keep FRACTION` | Keeps about this fraction of the droplets, and the same ones in every frame and every run. Such a preview is exactly the full result with the others left out. |
 | `--floor Y` | Lifts droplets that would be below height Y onto [that floor](#a-floor). |
 
 With `--fps`, an evenly spaced time that's within 1 microsecond (1,000 ns or less) of a recorded time
@@ -62,9 +62,9 @@ becomes exactly Y. If that droplet is moving down, the second value of its veloc
 that motion blur doesn't streak it through the floor. A droplet that's exactly on the floor, or whose
 height is NaN, is left alone. Lifting a droplet in one frame has no effect on any other.
 
-**Without thinning, a frame that falls on an old one still has exactly the old values.** So a droplet
-that the simulation itself put below Y stays there in that frame, and `--floor` with no other option
-changes nothing. With `--keep` below 1, every frame is lifted, so a preview doesn't show such dips.
+**A frame that falls on an old one is never lifted, and keeps exactly the old values.** So a droplet
+that the simulation itself put below Y stays there in that frame, in a preview as in the full result,
+and `--floor` with no other option changes nothing.
 
 Y is written and rounded as a position's value is in a listing, and may be negative. One that's
 malformed, too large for a 32-bit float, infinite or NaN exits with 2. Lifting holds one more frame in
@@ -172,7 +172,7 @@ In a preview, these apply to the droplets that are kept.
   Printing those is only tested.
 
 **A floor**
-- Without thinning, a frame that falls on an old one isn't lifted, so it may have droplets below the
+- A frame that falls on an old one isn't lifted, thinned or not, so it may have droplets below the
   floor. Every other frame is the one that there'd be without a floor, lifted.
 - Lifting puts each droplet that's below the floor exactly on it, and makes its vertical velocity 0 if
   that was downward. It leaves no droplet of that frame below the floor, and moves none lower.
@@ -188,8 +188,8 @@ In a preview, these apply to the droplets that are kept.
 - Thinning keeps exactly the droplets whose numbers are chosen, in order and with all their values.
   The choice depends only on the number and the fraction, and a smaller fraction chooses no new ones.
   That about the right share is chosen is only tested.
-- Blending two thinned frames gives the same droplets, order and values as thinning their blend. So
-  before any floor lifts it, each frame of a preview is the full frame without the droplets that
+- Blending two thinned frames gives the same droplets, order and values as thinning their blend.
+- With any options, each frame of a preview is the full result's frame without the droplets that
   weren't chosen.
 
 **Files**

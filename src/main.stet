@@ -51,7 +51,7 @@ data Retiming {
   curve: cli.File?,  // or make the frames that this curve asks for
   keep: Fraction?,   // keep this fraction of the droplets, the same ones in every frame
   // lift droplets that are below height Y onto it, and stop their fall;
-  // without thinning, a frame that falls on an old one keeps the old values
+  // a frame that falls on an old one keeps the old values
   floor: Floor?,
 }
   where slow is none or fps is none, "--slow and --fps can't be used together",
@@ -71,12 +71,6 @@ Retiming is cli.Cli {
 fn Retiming.pace(self) -> Pace {
   if @fps is some(rate) { return :per_second(rate) }
   :slowed(@slow else Ratio { numerator: 1, denominator: 1 })
-}
-
-// Without thinning, a frame that falls on an old one keeps the old values, even below the floor.
-fn Retiming.floor_for(self, is_on_old_frame: Bool) -> Floor? {
-  is_thinned = @keep is some(fraction) and fraction < 1
-  if is_on_old_frame and not is_thinned { none } else { @floor }
 }
 
 type OutputIsInput {}
@@ -167,9 +161,7 @@ fn retime(input: Path, output: Path, options: Retiming) {
   }
 
   // The floor is the one that was asked for.
-  claim before write_frames_up_to(_, _, followed, _) {
-    followed.floor == options.floor and followed.keep == options.keep
-  }
+  claim before write_frames_up_to(_, _, level, _) { level == options.floor }
 
   // There's one schedule, for the pace that was asked for and all of the recording's times.
   claim Schedule.new.calls.size <= 1
@@ -222,7 +214,7 @@ fn retime(input: Path, output: Path, options: Retiming) {
       write_frames_up_to(
         thinning.thin(frame, options.keep else 1),
         edit retimer,
-        options,
+        options.floor,
         bytes => add(bytes),
       )
     })
@@ -236,13 +228,11 @@ fn retime(input: Path, output: Path, options: Retiming) {
 fn write_frames_up_to(
   take frame: Frame,
   edit retimer: Retimer,
-  options: Retiming,
+  level: Floor?,
   add: fn([u8]) fails io.Error,
 ) {
   // What's written doesn't depend on --keep, so previews.stet can compare a preview with the whole.
-  claim before cache.encode_frame(made) {
-    is_written(made, old retimer.previous, old frame, options.floor)
-  }
+  claim before cache.encode_frame(made) { is_written(made, old retimer.previous, old frame, level) }
 
   // A frame that falls on an old one is an exact copy of it, floor or no floor.
   claim before cache.encode_frame(made) {
@@ -267,9 +257,9 @@ fn write_frames_up_to(
 
   // allow(slow-guard): the check is one binary search, and only for the first frame.
   retimer.add(frame, made => {
-    written = match options.floor_for(made.time == old_time) {
-      some(level) => level.lift(made)
-      none => made
+    written = match level {
+      some(height) if made.time != old_time => height.lift(made)
+      else => made
     }
 
     add(cache.encode_frame(written))

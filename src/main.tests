@@ -765,9 +765,9 @@ test "a floor that's refused is named, and leaves the output as it was" with sce
 // The simulation itself has droplet 1 below a floor at 0, in its first frame.
 const sunk = "attributes\nframe 0\n1 0  0 -1 0  0 -1 0\nframe 1\n1 0  0 3 0  0 9 0\n"
 
-test "without thinning, a frame on an old one keeps its values below the floor" with scenarios {
+test "a frame on an old one keeps its values below the floor" with scenarios {
   with_packed(sunk, () => {
-    keep = each("", "--keep 1")
+    keep = each("", "--keep 1", "--keep 0.5")
     expect retimed("--floor 0 {keep}") == sunk
 
     // The gap is worked out from the recorded height, and not from a lifted one.
