@@ -212,7 +212,9 @@ In a preview, these apply to the droplets that are kept.
 `plan` is an exception: it checks neither a frame's droplets nor its checksum.
 - A recorded frame is refused if it has a droplet before its birth, or the same number twice. It's
   proved that this check refuses no other frame.
-- `retime` refuses neighboring frames that give a number two births.
+- `retime` refuses neighboring frames that give a number two births. It's proved that this check
+  refuses just those, and that in a `retime` that succeeds, every frame has passed it before any thinning.
+  What the message says is only tested.
 - Each block's checksum, and that no two frames have one time.
 - That no input was [seen to change](#inputs-that-change) while it was read.
 - That old frames reach the retimer in order of time, with the same kinds of attributes, and that no

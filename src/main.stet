@@ -160,6 +160,17 @@ fn retime(input: Path, output: Path, options: Retiming) {
     write_frames_up_to.calls.size == cache.decode_frame.calls.size
   }
 
+  // Each is checked for two births as it was recorded, whatever the options, and none may fail.
+  claim births.Checker.new.calls.size <= 1
+  claim before births.Checker.add(_, frame) {
+    last cache.decode_frame returned recorded and identical(frame, recorded)
+  }
+
+  claim if succeeds {
+    births.Checker.add.calls.size == cache.decode_frame.calls.size
+      and births.Checker.add never failed
+  }
+
   // The floor is the one that was asked for.
   claim before write_frames_up_to(_, _, level, _) { level == options.floor }
 
@@ -179,9 +190,12 @@ fn retime(input: Path, output: Path, options: Retiming) {
   // Every frame that's encoded comes from a retimer that follows that schedule, and has counted it.
   claim never uses cache.encode_frame except [write_frames_up_to]
   claim before write_frames_up_to(_, retimer, _, _) {
-    last Schedule.new returned planned
-      and identical(retimer.schedule, planned)
-      and retimer.frames_made == cache.encode_frame.calls.size
+    last Schedule.new returned planned and identical(retimer.schedule, planned)
+  }
+
+  claim never uses write_frames_up_to except [write_frames]
+  claim before write_frames(_, retimer, _, _, _) {
+    retimer.frames_made == cache.encode_frame.calls.size
   }
 
   // The retimer gets a frame for each of the recording's times, so it reaches the schedule's end.
@@ -201,27 +215,45 @@ fn retime(input: Path, output: Path, options: Retiming) {
   pace: Pace = if curve_file is some(path) { :along(read_curve(path)) } else { options.pace() }
   recording = cache_file.open(input)
   old_times = recording.times()
-  var retimer = Retimer(Schedule(old_times, pace)), checker = births.Checker()
+  var retimer = Retimer(Schedule(old_times, pace))
   save_cache(input, output, add => {
     add(cache.encode_start(recording.attributes))
-    recording.each_frame(frame => {
-      stop_if_interrupted(output)
-      checker.add(frame) catch two_births {
-        recording.source.check_unchanged()  // They may be from two takes.
-        fail two_births
-      }
-
-      write_frames_up_to(
-        thinning.thin(frame, options.keep else 1),
-        edit retimer,
-        options.floor,
-        bytes => add(bytes),
-      )
-    })
+    write_frames(recording, edit retimer, options, output, bytes => add(bytes))
   })
 
   summary = "wrote {retimer.frames_made.with_noun("frame", "frames")} from {old_times.size}\n"
   io.with_stdout(add => add(summary))
+}
+
+fn write_frames(
+  recording: cache_file.Recording,
+  edit retimer: Retimer,
+  options: Retiming,
+  output: Path,
+  add: fn([u8]) fails io.Error,
+) {
+  // Every frame that's decoded passes the check for two births, and goes to the retimer.
+  claim if succeeds {
+    write_frames_up_to.calls.size == cache.decode_frame.calls.size
+      and births.Checker.add.calls.size == cache.decode_frame.calls.size
+      and births.Checker.add never failed
+  }
+
+  // The retimer goes on counting each frame that's encoded.
+  claim before write_frames_up_to(_, followed, _, _) {
+    followed.frames_made == old retimer.frames_made + cache.encode_frame.calls.size
+  }
+
+  var checker = births.Checker()
+  recording.each_frame(frame => {
+    stop_if_interrupted(output)
+    checker.add(frame) catch two_births {
+      recording.source.check_unchanged()  // They may be from two takes.
+      fail two_births
+    }
+
+    write_frames_up_to(thinning.thin(frame, options.keep else 1), edit retimer, options.floor, add)
+  })
 }
 
 // These claims are about the frames that get encoded, however the retimer passes them on.
