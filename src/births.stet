@@ -55,23 +55,12 @@ fn find_two_births(earlier: Census, later: Census) -> TwoBirths? {
 
   var i = 0, j = 0
   while i < earlier.identities.size and j < later.identities.size {
+    // A droplet that's been passed, in either frame, clashes with none in the other.
     invariant every a in 0..earlier.identities.size {
       every b in 0..later.identities.size {
         if a < i or b < j {
           not clash(earlier.identities[a], earlier.time, later.identities[b])
         }
-      }
-    }
-
-    invariant every a in 0..i {
-      every b in j..later.identities.size {
-        earlier.identities[a].number < later.identities[b].number
-      }
-    }
-
-    invariant every b in 0..j {
-      every a in i..earlier.identities.size {
-        later.identities[b].number < earlier.identities[a].number
       }
     }
 

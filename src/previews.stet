@@ -51,10 +51,6 @@ proof fn lifts_each_row(made: Frame, earlier: Frame, later: Frame, level: Floor)
   spec instant = Instant(earlier.time, made.time, later.time)
   claim made.rows()
     == lifted_rows(plain.rows_between(earlier.rows(), later.rows(), made.time, instant), level)
-
-  prove every unlifted: Frame {
-    if floor.is_lifted(made, unlifted, level) { made.rows() == lifted_rows(unlifted.rows(), level) }
-  }
 }
 
 proof fn lifting_keeps_the_choice(rows: [Row], level: Floor, fraction: Fraction) {
