@@ -1,31 +1,27 @@
 # Notes
 
-## Open questions about the spec
-None.
-
 ## Rules that must always hold
 1. A droplet never appears before its birth.
 2. A droplet is never blended with a different droplet, even one that reuses its number.
 3. Whole-number attributes are never averaged: each value was recorded for that same droplet.
 4. Without thinning, a new frame that falls exactly on an old one has exactly the old values.
-5. A preview doesn't flicker: a droplet is kept for its whole life, or not at all.
-6. Without thinning, no droplet goes missing between two neighboring frames that both have it, and
-   no frame has the same number twice.
-7. My recording is never overwritten, and a run that fails leaves no half-written cache.
-8. With `--curve`, or `--fps` up to 100,000, no new frame is within a microsecond of a recorded one
-   unless it falls exactly on a recorded one.
+5. Without thinning, no droplet goes missing between two neighboring frames that both have it. No
+   frame has the same number twice.
+6. With any options, a preview is exactly the full result with some droplets left out. It doesn't
+   flicker: a droplet is kept for its whole life, or not at all.
+7. A run never overwrites its own recording or curve, or any regular file that's neither empty nor a
+   cache. But a recording isn't recognized through a pipe, so `splash dump a | splash pack /dev/stdin a`
+   replaces `a`.
+8. A `pack` or `retime` that succeeds leaves no frame out of its output, however large. One that fails
+   leaves no half-written cache.
 9. New times rise, and stay between the first recorded time and the last.
-10. A `pack` or `retime` that succeeds leaves no frame out of its output, however large.
-11. An accepted curve gives exactly one frame for each of its numbers, at rising times inside the
-    recording.
-12. `plan` prints exactly the times that `retime` writes.
-13. My curve, like my recording, is never overwritten.
-14. A floor never adds, removes or reorders droplets, and changes nothing but their heights and
-    downward velocities.
-15. A droplet that isn't below the floor comes out just as it would without one.
-16. A regular file that's neither empty nor a cache is never overwritten.
-17. A `dump` that reports damage never prints a listing that `pack` accepts.
-18. With any options, a preview is exactly the full result with some droplets left out.
+10. With `--curve`, or `--fps` up to 100,000, no new frame is within a microsecond of a recorded one
+    unless it falls exactly on a recorded one.
+11. An accepted curve gives exactly one frame for each of its numbers, and `plan` prints exactly the
+    times that `retime` writes.
+12. A floor never adds, removes or reorders droplets, and changes nothing but their heights and
+    downward velocities. A droplet that isn't below it comes out just as it would without one.
+13. A `dump` that reports damage never prints a listing that `pack` accepts.
 
 ## Other rules
 - Droplets may come in any order within a frame, and frames may come in any order within a file.
@@ -33,7 +29,6 @@ None.
   stay in the simulation's own seconds, and the splash looks slower because it has more frames.
 - A droplet lasts until the first recorded frame that lacks it, or until the birth of another that
   has its number in that frame.
-- A cache is refused if a recorded frame shows a droplet before its birth.
 - Of several numbers with two births, `retime` reports the lowest in the earliest gap. Only neighbors
   are compared, so a result that skips a frame may have two births though its recording didn't.
 - A droplet that one frame misses, though the frames on both sides have it, is absent from that frame
@@ -54,8 +49,9 @@ None.
 - A floor lifts a height of -Infinity too. A lifted droplet whose vertical velocity is -0 or NaN isn't
   moving down, so it keeps that. A height of -0 is exactly on a floor at 0.
 - Thinning a preview again by the same fraction, or a larger one, removes nothing more.
-- A cache or a listing is refused if two frames have one time, or two droplets of a frame have one
-  number. Times have to be within 4e9 seconds of 0, and a listing's times are never rounded.
+- A cache or a listing is refused if two frames have one time, two droplets of a frame have one
+  number, or a frame shows a droplet before its birth.
+- Times have to be within 4e9 seconds of 0, and a listing's times are never rounded.
 - A key's time has to be within 4e9 seconds of 0 too, once it's rounded. The limit of 10 microseconds
   per frame, and the microsecond outside the recording, apply to the keys' rounded times, before any
   ease or snap. So a step that `plan` prints may be as short as 8 microseconds.
