@@ -1,5 +1,5 @@
-import ./irregular { Start }
-import ./ramps { Few, Legs }
+import ./models/irregular { Start }
+import ./models/ramps { Few, Legs }
 
 pub fn curve_of(text: Str) -> Curve {
   var keys = List<Key>()

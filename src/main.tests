@@ -6,9 +6,9 @@ import server/scenarios {
   CommandResult, check_all_or_nothing, main_host, read_file_bytes, run_command, start_command,
   write_file,
 }
-import ./irregular { Beat, Shot, Start }
-import ./model { Life }
-import ./ramps { Few, Legs }
+import ./models/irregular { Beat, Shot, Start }
+import ./models/lifetimes { Life }
+import ./models/ramps { Few, Legs }
 
 // Droplet 1 is thrown upward. Droplet 2 dies, and its number is reused at 0.5 s.
 const sample = """
@@ -220,13 +220,13 @@ test "a reader that goes away ends the tool with 141" with scenarios {
 
 // Writes out what a simulation would record, with its frames and their droplets in a random order.
 fn shuffled_listing(lives: [Life], seed: u64) -> Text {
-  var rng = random.new(seed), text = "{model.attributes}\n"
-  var quarters = List.filled_by(model.last_quarter / 4 + 1, second => 4 * second)
+  var rng = random.new(seed), text = "{lifetimes.attributes}\n"
+  var quarters = List.filled_by(lifetimes.last_quarter / 4 + 1, second => 4 * second)
   rng.shuffle(edit quarters)
   for quarter in quarters {
-    var lines = model.droplet_lines(lives, quarter)
+    var lines = lifetimes.droplet_lines(lives, quarter)
     rng.shuffle(edit lines)
-    text.add("{model.frame_line(quarter)}\n{lines.join("\n")}\n")
+    text.add("{lifetimes.frame_line(quarter)}\n{lines.join("\n")}\n")
   }
 
   text
@@ -261,11 +261,11 @@ test "a whole run matches the model" (
   slowing: Slowing,
   preview: Preview,
 ) with scenarios {
-  lives = model.possible(drawn)
-  var expected: List<Text> = [model.attributes]
-  for quarter in 0..=model.last_quarter by slowing.quarters_per_frame {
-    expected.push(model.frame_line(quarter))
-    lines = model.droplet_lines(lives, quarter).filter(line => preview.numbers.has(line[0]))
+  lives = lifetimes.possible(drawn)
+  var expected: List<Text> = [lifetimes.attributes]
+  for quarter in 0..=lifetimes.last_quarter by slowing.quarters_per_frame {
+    expected.push(lifetimes.frame_line(quarter))
+    lines = lifetimes.droplet_lines(lives, quarter).filter(line => preview.numbers.has(line[0]))
     expected.append(lines.sorted())
   }
 

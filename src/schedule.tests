@@ -1,5 +1,5 @@
-import ./irregular { Shot, Start }
-import ./ramps { Legs }
+import ./models/irregular { Shot, Start }
+import ./models/ramps { Legs }
 import ./ratio { Term }
 
 fn ratio_of(text: Str) -> Ratio { Ratio.read(text) else panic("it's a ratio") }

@@ -1,6 +1,7 @@
 #!/usr/bin/env python3
 # Passes curves of 1,000,001 frames, the most there can be, through the built program. It checks
-# every line that plan prints and every time that retime writes, against the ticket's formula.
+# every line that plan prints and every time that retime writes, against the formula under "Retime
+# curves" in README.md.
 import bisect
 import os
 import pathlib

@@ -1,5 +1,5 @@
-// A slow model of a retime curve, which follows the ticket's words in exact fractions. It calls
-// none of the program's code.
+// A slow model of a retime curve, which follows "Retime curves" in README.md in exact fractions.
+// It calls none of the program's code.
 import decimal
 
 pub data Key { number: Int, time: Int, ease: Int }

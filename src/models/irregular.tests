@@ -1,6 +1,6 @@
-// A second model of a whole run, for recordings that are too irregular for model.tests. The gaps
-// are uneven, new times need rounding, droplets jump about on every axis, frames miss some of them,
-// and there may be any attributes. It calls none of the program's code.
+// A model of a whole run, for recordings that are too irregular for lifetimes.tests. The gaps are
+// uneven, new times need rounding, droplets jump about on every axis, frames miss some of them, and
+// there may be any attributes. It calls none of the program's code.
 import decimal
 import random { Rng }
 
