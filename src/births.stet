@@ -21,6 +21,7 @@ TwoBirths is Shown {
 }
 
 // Whether a droplet of a frame at this time, and one of the next frame, give a number two births.
+// The limit is written out here, so that a slip in `max_overlap` can't change the claims too.
 spec fn clash(first: Identity, time: Int, second: Identity) -> Bool {
   first.number == second.number and first.birth != second.birth and time - second.birth > 1000
 }

@@ -172,7 +172,7 @@ fn retime(input: Path, output: Path, options: Retiming) {
   }
 
   // The floor is the one that was asked for.
-  claim before write_frames_up_to(_, _, level, _) { level == options.floor }
+  claim before write_frames_up_to(_, _, floor, _) { floor == options.floor }
 
   // There's one schedule, for the pace that was asked for and all of the recording's times.
   claim Schedule.new.calls.size <= 1
@@ -260,11 +260,13 @@ fn write_frames(
 fn write_frames_up_to(
   take frame: Frame,
   edit retimer: Retimer,
-  level: Floor?,
+  optional_floor: Floor?,
   add: fn([u8]) fails io.Error,
 ) {
   // What's written doesn't depend on --keep, so previews.stet can compare a preview with the whole.
-  claim before cache.encode_frame(made) { is_written(made, old retimer.previous, old frame, level) }
+  claim before cache.encode_frame(made) {
+    is_written(made, old retimer.previous, old frame, optional_floor)
+  }
 
   // A frame that falls on an old one is an exact copy of it, floor or no floor.
   claim before cache.encode_frame(made) {
@@ -289,8 +291,8 @@ fn write_frames_up_to(
 
   // allow(slow-guard): the check is one binary search, and only for the first frame.
   retimer.add(frame, made => {
-    written = match level {
-      some(height) if made.time != old_time => height.lift(made)
+    written = match optional_floor {
+      some(floor) if made.time != old_time => floor.lift(made)
       else => made
     }
 

@@ -6,7 +6,7 @@ import server/scenarios {
   CommandResult, check_all_or_nothing, main_host, read_file_bytes, run_command, start_command,
   write_file,
 }
-import ./models/irregular { Beat, Shot, Start }
+import ./models/irregular { Spacing, Shot, Start }
 import ./models/lifetimes { Life }
 import ./models/ramps { Few, Legs }
 
@@ -282,13 +282,13 @@ type Stride = Int where 1 <= it <= 4
 test "a whole run on an irregular recording matches its model" (
   kinds: Kinds,
   start: Start,
-  beat: Beat,
+  spacing: Spacing,
   parts: Parts,
   stride: Stride,
   seed: u64,
 ) with scenarios {
   var rng = random.new(seed)
-  recorded = irregular.record(kinds, start, beat, edit rng)
+  recorded = irregular.record(kinds, start, spacing, edit rng)
   var shuffled = copy recorded
   rng.shuffle(edit shuffled)
 
@@ -304,12 +304,12 @@ test "a whole run on an irregular recording matches its model" (
         "--slow {parts}/{stride}",
         irregular.slowed_times(recorded, parts, stride),
       )
-      ticks = stride * beat.ticks
+      ticks = stride * spacing.ticks
       check_run(
         kinds,
         recorded,
         "--fps {parts * 1_000_000_000}/{ticks}",
-        irregular.steady_times(recorded, parts, ticks),
+        irregular.times_at_rate(recorded, parts, ticks),
       )
     },
   )
@@ -557,13 +557,13 @@ test "whatever fails, --curve saves all of a cache or none of it" with scenarios
 test "a whole run along a curve matches the model" (
   kinds: Kinds,
   start: Start,
-  beat: Beat,
+  spacing: Spacing,
   first: Few,
   legs: Legs,
   seed: u64,
 ) with scenarios {
   var rng = random.new(seed)
-  recorded = irregular.record(kinds, start, beat, edit rng)
+  recorded = irregular.record(kinds, start, spacing, edit rng)
   old_times = recorded.map(shot => shot.time)
 
   // The curve starts at an old frame, and has as many of its legs as fit.
@@ -835,27 +835,27 @@ test "a height is compared as it would be stored" with scenarios {
   })
 }
 
-type Level = Int where -60 <= it <= 60  // The recorded heights are from -50 to 50.
+type FloorHeight = Int where -60 <= it <= 60  // The recorded heights are from -50 to 50.
 
 test "a whole run with a floor is the run without one, lifted" (
   kinds: Kinds,
-  beat: Beat,
+  spacing: Spacing,
   parts: Parts,
-  level: Level,
+  floor_height: FloorHeight,
   preview: Preview,
   seed: u64,
 ) with scenarios {
   var rng = random.new(seed)
-  recorded = irregular.record(kinds, :zero, beat, edit rng)
+  recorded = irregular.record(kinds, :zero, spacing, edit rng)
   with_packed(irregular.write(kinds, recorded), () => {
     options = "--slow {parts} {preview.option}"
     plain = irregular.parse(kinds, retimed(options)) else panic("dump prints a listing")
     expected = plain.map(shot => {
       is_exact = recorded.any(earlier => earlier.time == shot.time)
-      if is_exact { shot } else { irregular.lifted(shot, F32(level)) }
+      if is_exact { shot } else { irregular.lifted(shot, F32(floor_height)) }
     })
 
-    expect irregular.parse(kinds, retimed("{options} --floor {level}")) == expected
+    expect irregular.parse(kinds, retimed("{options} --floor {floor_height}")) == expected
   })
 }
 
@@ -1087,10 +1087,10 @@ test "retime refuses a droplet whose birth wavers, and the other commands accept
 }
 
 test "with any options, retime refuses just the recordings that have two births" (
-  beat: Beat,
+  spacing: Spacing,
   seed: u64,
 ) with scenarios {
-  var rng = random.new(seed), recorded = irregular.record([], :zero, beat, edit rng)
+  var rng = random.new(seed), recorded = irregular.record([], :zero, spacing, edit rng)
   if recorded.is_empty() { return }
   irregular.shift_births(edit recorded, edit rng)
   refusals = irregular.two_births(recorded).map(fault => failure(1, "in.splash: {fault}"))
@@ -1134,13 +1134,13 @@ table Pacing | option: Str {
 test "with any options, a preview is the full result with some droplets left out" (
   kinds: Kinds,
   pacing: Pacing,
-  level: Level?,
+  floor_height: FloorHeight?,
   seed: u64,
 ) with scenarios {
   var rng = random.new(seed)
   recorded = irregular.record(kinds, :zero, :usual, edit rng)
   [_, second, ..] = recorded else return
-  options = pacing.option + (level.map(height => " --floor {height}") else "")
+  options = pacing.option + (floor_height.map(y => " --floor {y}") else "")
   with_packed(irregular.write(kinds, recorded), () => {
     write_file("curve.txt", "1 0\n5 {frames.seconds_text(second.time)}\n")
     full = retimed(options).lines().map(line => "{line}")

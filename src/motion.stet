@@ -22,14 +22,14 @@ pub fn between(from: Droplet, to: Droplet, instant: Instant) -> Droplet {
   claim result.identity == from.identity
 
   position = frames.vector(axis => {
-    curve = Curve {
+    cubic = Cubic {
       start: wide(from.position[axis]),
       end: wide(to.position[axis]),
       start_slope: wide(from.velocity[axis]) * instant.gap_seconds(),
       end_slope: wide(to.velocity[axis]) * instant.gap_seconds(),
     }
 
-    finite_or(from.position[axis], curve.at(instant.progress()))
+    finite_or(from.position[axis], cubic.at(instant.progress()))
   })
 
   velocity = frames.vector(axis => mix(from.velocity[axis], to.velocity[axis], instant))
@@ -54,10 +54,10 @@ pub fn mix(from: Float, to: Float, instant: Instant) -> Float {
   finite_or(from, wide(from) * (1.0 - progress) + wide(to) * progress)
 }
 
-// A cubic Hermite curve along one axis, which follows free fall exactly.
-data Curve { start: F64, end: F64, start_slope: F64, end_slope: F64 }
+// A droplet's path along one axis, as a cubic Hermite spline, which follows free fall exactly.
+data Cubic { start: F64, end: F64, start_slope: F64, end_slope: F64 }
 
-fn Curve.at(self, progress: F64) -> F64 {
+fn Cubic.at(self, progress: F64) -> F64 {
   rest = 1.0 - progress
   eased = (@end - @start) * progress * progress * (3.0 - 2.0 * progress)
   position = @start + eased + progress * rest * (@start_slope * rest - @end_slope * progress)

@@ -1,7 +1,7 @@
 // `retime` thins the old frames and then blends them, which is quicker than the other way round.
 // This proves that it makes no difference. None of it runs.
 import ./blending
-import ./floor { Floor }
+import ./floor { Floor, lifted }
 import ./frames { Frame, Row, Time }
 import ./gaps { Gap }
 import ./motion { Instant }
@@ -19,45 +19,46 @@ pub proof fn is_part_of_the_full_result(
   thin_earlier: Frame?,
   thin_later: Frame,
   fraction: Fraction,
-  level: Floor?,
+  optional_floor: Floor?,
 ) {
   require is_thinned(thin_later, later, fraction)
   require earlier is not some(whole)
     or (thin_earlier is some(kept) and is_thinned(kept, whole, fraction))
-  require is_written(full, earlier, later, level)
-  require is_written(preview, thin_earlier, thin_later, level) and preview.time == full.time
+  require is_written(full, earlier, later, optional_floor)
+  require is_written(preview, thin_earlier, thin_later, optional_floor)
+    and preview.time == full.time
 
   claim preview.rows() == thinned(full.rows(), fraction)
 
   if earlier is some(whole) and full.time != later.time {
     instant = Instant(whole.time, full.time, later.time)
     either_order(whole.rows(), later.rows(), full.time, instant, fraction)
-    if level is some(height) and thin_earlier is some(kept) {
+    if optional_floor is some(floor) and thin_earlier is some(kept) {
       rows = plain.rows_between(whole.rows(), later.rows(), full.time, instant)
-      lifts_each_row(full, whole, later, height)
-      lifts_each_row(preview, kept, thin_later, height)
-      lifting_keeps_the_choice(rows, height, fraction)
+      lifts_each_row(full, whole, later, floor)
+      lifts_each_row(preview, kept, thin_later, floor)
+      lifting_keeps_the_choice(rows, floor, fraction)
     }
   }
 }
 
-spec fn lifted_rows(rows: [Row], level: Floor) -> List<Row> {
-  rows.map(row => Row { ..row, droplet: floor.lifted(row.droplet, level) })
+spec fn lifted_rows(rows: [Row], floor: Floor) -> List<Row> {
+  rows.map(row => Row { ..row, droplet: lifted(row.droplet, floor) })
 }
 
-proof fn lifts_each_row(made: Frame, earlier: Frame, later: Frame, level: Floor) {
-  require earlier.time < made.time < later.time and is_written(made, earlier, later, level)
+proof fn lifts_each_row(made: Frame, earlier: Frame, later: Frame, floor: Floor) {
+  require earlier.time < made.time < later.time and is_written(made, earlier, later, floor)
 
   spec instant = Instant(earlier.time, made.time, later.time)
   claim made.rows()
-    == lifted_rows(plain.rows_between(earlier.rows(), later.rows(), made.time, instant), level)
+    == lifted_rows(plain.rows_between(earlier.rows(), later.rows(), made.time, instant), floor)
 }
 
-proof fn lifting_keeps_the_choice(rows: [Row], level: Floor, fraction: Fraction) {
-  claim lifted_rows(thinned(rows, fraction), level) == thinned(lifted_rows(rows, level), fraction)
+proof fn lifting_keeps_the_choice(rows: [Row], floor: Floor, fraction: Fraction) {
+  claim lifted_rows(thinned(rows, fraction), floor) == thinned(lifted_rows(rows, floor), fraction)
 
   if not rows.is_empty() {
-    lifting_keeps_the_choice(rows[..rows.size - 1], level, fraction)
+    lifting_keeps_the_choice(rows[..rows.size - 1], floor, fraction)
   }
 }
 

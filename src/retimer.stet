@@ -1,6 +1,6 @@
 // Turns a stream of old frames into a stream of new ones. It holds only the last old frame.
 import ./blending
-import ./floor { Floor }
+import ./floor { Floor, is_lifted }
 import ./frames { Frame, Time }
 import ./gaps { Gap }
 import ./motion { Instant }
@@ -36,10 +36,15 @@ pub spec fn is_retimed(made: Frame, previous: Frame?, later: Frame) -> Bool {
 }
 
 // The same, with a floor. That lifts each frame in a gap, and none that falls on an old one.
-pub spec fn is_written(made: Frame, previous: Frame?, later: Frame, level: Floor?) -> Bool {
-  if level is some(height) and made.time != later.time {
+pub spec fn is_written(
+  made: Frame,
+  previous: Frame?,
+  later: Frame,
+  optional_floor: Floor?,
+) -> Bool {
+  if optional_floor is some(floor) and made.time != later.time {
     any unlifted: Frame {
-      is_retimed(unlifted, previous, later) and floor.is_lifted(made, unlifted, height)
+      is_retimed(unlifted, previous, later) and is_lifted(made, unlifted, floor)
     }
   } else {
     is_retimed(made, previous, later)

@@ -114,7 +114,7 @@ pub spec fn Schedule.due_time(self, index: Int) -> Int? {
       if not is_inside(@old_times, factor, position) { return none }
       nearest(scaled_time(@old_times, factor, position), factor.numerator)
     }
-    :per_second(rate) => steady_time(@old_times, rate, index)
+    :per_second(rate) => snapped_rate_time(@old_times, rate, index)
     :along(curve) => snapped(@old_times, try curve.due_time(curve.keys[0].number + index), 1000)
   }
 }
@@ -254,7 +254,7 @@ spec fn first_frame_from(start: Int, rate: Ratio) -> Int {
 }
 
 // An evenly spaced time counts if it's inside the recording, or near enough to snap to either end.
-spec fn steady_time(old_times: [Time], rate: Ratio, index: Int) -> Int? {
+spec fn snapped_rate_time(old_times: [Time], rate: Ratio, index: Int) -> Int? {
   (first, last, reach) = (try old_times.first(), try old_times.last(), snap_reach(rate))
   time = rate_time(rate, first_frame_from(first - reach, rate) + index)
   if time <= last + reach { snapped(old_times, time, reach) } else { none }
@@ -296,7 +296,7 @@ spec fn snapped(old_times: [Time], time: Int, reach: Int) -> Int {
 fn time_at_rate(old_times: [Time], rate: Ratio, index: Size) -> Time? {
   proved require are_rising(old_times)
 
-  claim result == steady_time(old_times, rate, index)
+  claim result == snapped_rate_time(old_times, rate, index)
 
   (first, last, reach) = (try old_times.first(), try old_times.last(), snap_reach(rate))
 

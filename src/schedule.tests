@@ -57,22 +57,22 @@ test "a rate snaps to the nearest old time within a microsecond, and to the late
 
 // An old time that's a little before or after an evenly spaced one. Ties are common, and so are
 // times that are within a nanosecond of being a microsecond away.
-type Beat = Int where 0 <= it <= 3
+type FrameAtRate = Int where 0 <= it <= 3
 type HalfMicroseconds = Int where -3 <= it <= 3
 type Nudge = Int where -1 <= it <= 1
-data NearMiss { beat: Beat, offset: HalfMicroseconds, nudge: Nudge }
+data NearMiss { frame: FrameAtRate, offset: HalfMicroseconds, nudge: Nudge }
 
 test "a rate snaps to old times as the model does" (misses: List<NearMiss>, start: Start) {
   (count, ticks) = each((24, ticks_per_second), (1, 10_000), (100_001, ticks_per_second))
   old_times = Set.of(misses.filter_map(miss => {
-    Time.of(start.time + miss.beat * ticks / count + 500 * miss.offset + miss.nudge)
+    Time.of(start.time + miss.frame * ticks / count + 500 * miss.offset + miss.nudge)
   }))
     .keys()
     .sorted()
 
   shots = old_times.map(time => Shot { time, samples: [] })
   expect at_rate(old_times, "{count * ticks_per_second}/{ticks}").map(time => Int(time))
-    == irregular.steady_times(shots, count, ticks)
+    == irregular.times_at_rate(shots, count, ticks)
 }
 
 fn along(old_times: [Time], keys: Str) -> List<Time> {

@@ -14,11 +14,11 @@ const second = 1_000_000_000
 
 // A gap is from 1 to 4 of these, in nanoseconds. With the least, a birth often falls on a new time.
 // With the next, a new time is often near an old one, at rates on both sides of 100,000 a second.
-pub table Beat | ticks: Int {
-  tiny         | 7
-  brief        | 10_000
-  usual        | 41_666_667
-  long         | 3_000_000_001
+pub table Spacing | ticks: Int {
+  tiny            | 7
+  brief           | 10_000
+  usual           | 41_666_667
+  long            | 3_000_000_001
 }
 
 pub table Start | time: Int {
@@ -29,7 +29,7 @@ pub table Start | time: Int {
 }
 
 // Makes up to five frames, in order of time, with droplets numbered from 0 to 7.
-pub fn record(kinds: [Kind], start: Start, beat: Beat, edit rng: Rng) -> List<Shot> {
+pub fn record(kinds: [Kind], start: Start, spacing: Spacing, edit rng: Rng) -> List<Shot> {
   var shots = List<Shot>(), births = List.filled(8, start.time), time = start.time
   for _ in 0..rng.below(6) {
     previous = shots.last()?.time else time
@@ -41,13 +41,13 @@ pub fn record(kinds: [Kind], start: Start, beat: Beat, edit rng: Rng) -> List<Sh
       }
 
       if rng.below(4) > 0 {
-        samples.push(random_sample(number, birth, kinds, beat, edit rng))
+        samples.push(random_sample(number, birth, kinds, spacing, edit rng))
       }
     }
 
     rng.shuffle(edit samples)
     shots.push(Shot { time, samples })
-    time += beat.ticks + rng.below(3 * beat.ticks)
+    time += spacing.ticks + rng.below(3 * spacing.ticks)
   }
 
   shots
@@ -90,11 +90,17 @@ fn seen(sample: Sample, shot: Shot) -> Text {
   "{birth.without_trailing_zeros()} s in the frame at {time.without_trailing_zeros()} s"
 }
 
-fn random_sample(number: Int, birth: Int, kinds: [Kind], beat: Beat, edit rng: Rng) -> Sample {
+fn random_sample(
+  number: Int,
+  birth: Int,
+  kinds: [Kind],
+  spacing: Spacing,
+  edit rng: Rng,
+) -> Sample {
   // A velocity covers about as much ground in a gap as the positions do, so that both matter.
   axes = List.filled_by(3, _ => Axis {
     position: F32(rng.float() * 100.0 - 50.0),
-    velocity: F32(F64(rng.below(9) - 4) * 20.0 / seconds(beat.ticks)),
+    velocity: F32(F64(rng.below(9) - 4) * 20.0 / seconds(spacing.ticks)),
   })
 
   extras = kinds.map(kind => match kind {
@@ -127,7 +133,7 @@ pub fn slowed_times(shots: [Shot], parts: Int, stride: Int) -> List<Int> {
 }
 
 // Has `count` frames in every so many ticks, counting from time 0.
-pub fn steady_times(shots: [Shot], count: Int, ticks: Int) -> List<Int> {
+pub fn times_at_rate(shots: [Shot], count: Int, ticks: Int) -> List<Int> {
   first = shots.first()?.time else return []
   var times = List<Int>(), frame = i128(first) * count / ticks - 2
   loop {
@@ -174,7 +180,7 @@ fn drift(sample: Sample, ticks: Int) -> Sample {
 fn blend(from: Sample, to: Sample, ticks: Int, gap: Int) -> Sample {
   share = F64(ticks) / F64(gap)
   axes = List.filled_by(3, i => Axis {
-    position: F32(along_curve(from.axes[i], to.axes[i], share, seconds(gap))),
+    position: F32(along_cubic(from.axes[i], to.axes[i], share, seconds(gap))),
     velocity: F32(along_line(from.axes[i].velocity, to.axes[i].velocity, share)),
   })
 
@@ -189,7 +195,7 @@ fn blend(from: Sample, to: Sample, ticks: Int, gap: Int) -> Sample {
 fn along_line(from: F64, to: F64, share: F64) -> F64 { from + (to - from) * share }
 
 // This finds the cubic as a Bézier curve, which isn't how the program does.
-fn along_curve(from: Axis, to: Axis, share: F64, duration: F64) -> F64 {
+fn along_cubic(from: Axis, to: Axis, share: F64, duration: F64) -> F64 {
   (start, end) = (F64(from.position), F64(to.position))
   var points: List<F64> = [
     start,
@@ -206,11 +212,11 @@ fn along_curve(from: Axis, to: Axis, share: F64, duration: F64) -> F64 {
 }
 
 // Returns what a floor makes of a frame.
-pub fn lifted(take shot: Shot, floor: F32) -> Shot {
+pub fn lifted(take shot: Shot, floor_height: F32) -> Shot {
   for edit sample in shot.samples {
     Axis { position, velocity } = sample.axes[1]
-    if position < floor {
-      sample.axes[1] = Axis { position: floor, velocity: max(velocity, 0) }
+    if position < floor_height {
+      sample.axes[1] = Axis { position: floor_height, velocity: max(velocity, 0) }
     }
   }
 
