@@ -468,7 +468,7 @@ fn report(exit_code: u8, message: Str) -> u8 {
   io.report(exit_code, "splash: {system.unquoted_line(message)}")
 }
 
-fn main() -> u8 {
+pub fn main() -> u8 {
   // A run that begins a listing and then fails, for whatever reason, marks it as incomplete.
   claim result == 0
     or listing.attributes_text never called

@@ -9,39 +9,14 @@ import server/scenarios {
 import ./models/irregular { Spacing, Shot, Start }
 import ./models/lifetimes { Life }
 import ./models/ramps { Few, Legs }
-
-// Droplet 1 is thrown upward. Droplet 2 dies, and its number is reused at 0.5 s.
-const sample = """
-  attributes radius:float bounces:int
-  frame 0
-  2 -1  5 0 0  4 0 0  2 7
-  1 0  0 0 0  1 8 0  1 0
-  frame 1
-  1 0  1 4 0  1 0 0  3 10
-  2 0.5  -9 2 0  0 2 0  8 1
-
-  """
-
-// Runs a test's commands on a machine that has the sample as in.txt, and packed as in.splash.
-fn with_sample(scene: fn()) {
-  scenarios.run(main, autostart: false, files: [("in.txt", sample)], () => {
-    expect run_command("pack in.txt in.splash") == CommandResult {}
-    scene()
-  })
-}
-
-fn failure(exit_code: Int, message: Str) -> CommandResult {
-  CommandResult { exit_code, stderr: "splash: {message}\n" }
-}
-
-// Returns the listing of the retimed sample.
-fn retimed(options: Str) -> Text {
-  expect run_command("retime in.splash out.splash {options}").exit_code == 0
-  run_command("dump out.splash").stdout
+import ./runs/helpers {
+  Kinds, Parts, Preview, bytes_of, check_run, cut_short, failure, impact, in_last_frame,
+  keep_numbers, old_cache, ramp, retimed, sample, with_no_files, with_packed, with_ramp,
+  write_damaged,
 }
 
 test "slow motion, worked by hand" with scenarios {
-  with_sample(() => {
+  with_packed(sample, () => {
     expect retimed(each("--slow 4", "--fps 4")) == """
       attributes radius:float bounces:int
       frame 0
@@ -65,7 +40,7 @@ test "slow motion, worked by hand" with scenarios {
 }
 
 test "a preview keeps the same droplet in every frame" with scenarios {
-  with_sample(() => {
+  with_packed(sample, () => {
     expect retimed("--slow 2 --keep 0.5") == """
       attributes radius:float bounces:int
       frame 0
@@ -80,7 +55,7 @@ test "a preview keeps the same droplet in every frame" with scenarios {
 }
 
 test "with no options, retime writes the same bytes" with scenarios {
-  with_sample(() => {
+  with_packed(sample, () => {
     expect run_command("retime in.splash out.splash")
       == CommandResult { stdout: "wrote 2 frames from 2\n" }
     expect read_file_bytes("out.splash") == read_file_bytes("in.splash")
@@ -100,7 +75,7 @@ test "a cache that's slowed and sped up again has the same bytes, whatever its f
   }
 
   recorded.append(cache.encode_end())
-  scenarios.run(main, autostart: false, () => {
+  with_no_files(() => {
     write_file("in.splash", recorded)
     expect run_command("retime in.splash slow.splash --slow 3").stdout == "wrote 16 frames from 6\n"
     expect run_command("retime slow.splash out.splash --slow 1/3").exit_code == 0
@@ -109,7 +84,7 @@ test "a cache that's slowed and sped up again has the same bytes, whatever its f
 }
 
 test "retime refuses what it can't do, and writes nothing" with scenarios {
-  with_sample(() => {
+  with_packed(sample, () => {
     expect run_command("retime in.splash in.splash --slow 2")
       == failure(2, "the output would overwrite the input")
     expect run_command("retime in.splash out.splash --slow 2e9")
@@ -120,9 +95,7 @@ test "retime refuses what it can't do, and writes nothing" with scenarios {
       expect run_command("retime in.splash out.splash {options}").exit_code == 2
     }
 
-    var damaged = read_file_bytes("in.splash") else panic("it was packed")
-    damaged[damaged.size - 30] ^= 1
-    write_file("damaged.splash", damaged)
+    write_damaged(in_last_frame())
     expect run_command("retime damaged.splash out.splash --slow 2")
       == failure(1, "damaged.splash: at byte 183: the block's checksum is wrong")
     expect read_file_bytes("out.splash") is none
@@ -130,20 +103,20 @@ test "retime refuses what it can't do, and writes nothing" with scenarios {
 }
 
 test "whatever fails, retime saves all of a cache or none of it" with scenarios {
-  with_sample(() => {
+  with_packed(sample, () => {
     _ = retimed("")
     check_all_or_nothing("retime in.splash out.splash --slow 2", reads: ["dump out.splash"])
   })
 }
 
 test "dump undoes pack" with scenarios {
-  with_sample(() => {
+  with_packed(sample, () => {
     expect run_command("dump in.splash") == CommandResult { stdout: sample }
   })
 }
 
 test "a listing with a mistake leaves the old output alone" with scenarios {
-  with_sample(() => {
+  with_packed(sample, () => {
     before = read_file_bytes("in.splash")
     write_file("bad.txt", sample + "frame 2\n1 0 oops\n")
     expect run_command("pack bad.txt in.splash")
@@ -152,10 +125,8 @@ test "a listing with a mistake leaves the old output alone" with scenarios {
   })
 }
 
-const cut_short = "this line doesn't end in a newline, so the listing may have been cut short"
-
 test "a listing that's cut inside its last value is refused" with scenarios {
-  with_sample(() => {
+  with_packed(sample, () => {
     write_file("cut.txt", "attributes id:int\nframe 0\n1 0  0 0 0  0 0 0  12")
     expect run_command("pack cut.txt cut.splash") == failure(1, "cut.txt: line 3: {cut_short}")
     expect read_file_bytes("cut.splash") is none
@@ -168,7 +139,7 @@ const varied = "\u{feff}# größe\n\nattributes größe:float id:int\r\n \t\r\nf
   + "1 0  0 0 0  0 0 0  1.5 1234 \r\nframe 0.255\n# end\n"
 
 test "a listing that's cut anywhere but after a newline is refused" with scenarios {
-  with_sample(() => {
+  with_packed(sample, () => {
     before = read_file_bytes("in.splash")
     for size in 1..varied.size {
       cut = varied.bytes[..size]
@@ -189,7 +160,7 @@ test "a listing may have a byte-order mark and either line ending" with scenario
 }
 
 test "an empty listing has no line to be cut short" with scenarios {
-  with_sample(() => {
+  with_packed(sample, () => {
     write_file("empty.txt", "")
     expect run_command("pack empty.txt out.splash")
       == failure(1, "empty.txt: line 1: a listing has to begin with an `attributes` line")
@@ -197,7 +168,7 @@ test "an empty listing has no line to be cut short" with scenarios {
 }
 
 test "each kind of failure has its exit code" with scenarios {
-  with_sample(() => {
+  with_packed(sample, () => {
     expect run_command("dump in.txt") == failure(1, "in.txt: at byte 0: this isn't a splash cache")
     expect run_command("pack in.txt ./in.txt") == failure(2, "the output would overwrite the input")
     expect run_command("").exit_code == 2
@@ -207,11 +178,13 @@ test "each kind of failure has its exit code" with scenarios {
 }
 
 test "whatever fails, pack saves all of a cache or none of it" with scenarios {
-  with_sample(() => check_all_or_nothing("pack in.txt out.splash", reads: ["dump out.splash"]))
+  with_packed(sample, () => check_all_or_nothing("pack in.txt out.splash", reads: [
+    "dump out.splash",
+  ]))
 }
 
 test "a reader that goes away ends the tool with 141" with scenarios {
-  with_sample(() => {
+  with_packed(sample, () => {
     process = start_command("dump in.splash")
     process.close_output()
     expect process.wait_for_exit(1m) == 141
@@ -249,12 +222,6 @@ table Slowing | option: Str  | quarters_per_frame: Int {
   to_a_rate   | "--fps 2"    | 2
 }
 
-// The numbers that each fraction keeps are those in the tests of thinning.
-table Preview | option: Str   | numbers: Str {
-  whole       | ""            | "0123"
-  quarter     | "--keep 0.25" | "13"
-}
-
 test "a whole run matches the model" (
   drawn: List<Life>,
   seed: u64,
@@ -265,18 +232,14 @@ test "a whole run matches the model" (
   var expected: List<Text> = [lifetimes.attributes]
   for quarter in 0..=lifetimes.last_quarter by slowing.quarters_per_frame {
     expected.push(lifetimes.frame_line(quarter))
-    lines = lifetimes.droplet_lines(lives, quarter).filter(line => preview.numbers.has(line[0]))
-    expected.append(lines.sorted())
+    expected.append(keep_numbers(lifetimes.droplet_lines(lives, quarter), preview.numbers).sorted())
   }
 
-  scenarios.run(main, autostart: false, files: [("in.txt", shuffled_listing(lives, seed))], () => {
-    expect run_command("pack in.txt in.splash") == CommandResult {}
+  with_packed(shuffled_listing(lives, seed), () => {
     expect sorted_lines(retimed("{slowing.option} {preview.option}")) == expected
   })
 }
 
-type Kinds = List<irregular.Kind> where it.size <= 6
-type Parts = Int where 1 <= it <= 7  // The shortest gap has 7 ns.
 type Stride = Int where 1 <= it <= 4
 
 test "a whole run on an irregular recording matches its model" (
@@ -292,51 +255,19 @@ test "a whole run on an irregular recording matches its model" (
   var shuffled = copy recorded
   rng.shuffle(edit shuffled)
 
-  scenarios.run(
-    main,
-    autostart: false,
-    files: [("in.txt", irregular.write(kinds, shuffled))],
-    () => {
-      expect run_command("pack in.txt in.splash") == CommandResult {}
-      check_run(
-        kinds,
-        recorded,
-        "--slow {parts}/{stride}",
-        irregular.slowed_times(recorded, parts, stride),
-      )
-      ticks = stride * spacing.ticks
-      check_run(
-        kinds,
-        recorded,
-        "--fps {parts * 1_000_000_000}/{ticks}",
-        irregular.times_at_rate(recorded, parts, ticks),
-      )
-    },
-  )
-}
+  with_packed(irregular.write(kinds, shuffled), () => {
+    slowed = irregular.slowed_times(recorded, parts, stride)
+    check_run(kinds, recorded, "--slow {parts}/{stride}", slowed)
 
-// Retimes a packed recording, in full and as a preview.
-fn check_run(kinds: Kinds, recorded: [Shot], pace: Str, times: [Int]) {
-  full = irregular.parse(kinds, retimed(pace)) else panic("dump prints a listing")
-  expect full.map(shot => shot.time) == times
-  for shot in full {
-    expected = irregular.shot_at(recorded, shot.time)
-    if recorded.has(expected) { expect shot == expected }
-    expect shot.samples.size == expected.samples.size
-    for i, made in shot.samples { expect made.is_close_to(expected.samples[i]) }
-  }
-
-  preview = full.map(shot => {
-    Shot { ..shot, samples: shot.samples.filter(made => made.number is 1 | 3..=6) }
+    ticks = stride * spacing.ticks
+    even = irregular.times_at_rate(recorded, parts, ticks)
+    check_run(kinds, recorded, "--fps {parts * 1_000_000_000}/{ticks}", even)
   })
-
-  expect irregular.parse(kinds, retimed("{pace} --keep 0.25")) == preview
 }
 
 test "a droplet that one frame misses is absent from just that frame" with scenarios {
   text = "attributes\nframe 0\n1 0 0 0 0 2 0 0\nframe 1\nframe 2\n1 0 9 9 0 0 4 0\n"
-  scenarios.run(main, autostart: false, files: [("in.txt", text)], () => {
-    expect run_command("pack in.txt in.splash") == CommandResult {}
+  with_packed(text, () => {
     expect retimed("--slow 2") == """
       attributes
       frame 0
@@ -350,14 +281,6 @@ test "a droplet that one frame misses is absent from just that frame" with scena
       1 0  9 9 0  0 4 0
 
       """
-  })
-}
-
-// Runs a test's commands on a machine that has a listing packed as in.splash.
-fn with_packed(text: Str, scene: fn()) {
-  scenarios.run(main, autostart: false, files: [("in.txt", text)], () => {
-    expect run_command("pack in.txt in.splash") == CommandResult {}
-    scene()
   })
 }
 
@@ -429,34 +352,6 @@ test "--fps up to 100,000 snaps to the nearest frame within a microsecond" with 
 
 // ## Curves
 
-const impact = """
-  attributes radius:float bounces:int
-  frame 0
-  1 0  0 0 0  1 0 0  0 0
-  frame 1
-  1 0  1 0 0  1 0 0  1 1
-  2 0.75  0 5 0  0 0 1  2 7
-  frame 2
-  2 0.75  0 5 1  0 0 1  2 8
-  1 0  2 0 0  1 0 0  2 2
-  frame 3
-  1 0  3 0 0  1 0 0  3 3
-  2 2.5  9 9 1  0 0 2  4 0
-  frame 4
-  1 0  4 0 0  1 0 0  4 4
-
-  """
-
-const ramp = "# Into slow motion at the impact.\n1001 0.5\n\n1003 2.5 ease 2\n1007 3.5\n"
-
-// Runs a test's commands on a machine that has the impact as in.splash, and the ramp as ramp.txt.
-fn with_ramp(scene: fn()) {
-  with_packed(impact, () => {
-    write_file("ramp.txt", ramp)
-    scene()
-  })
-}
-
 test "--curve ramps into slow motion" with scenarios {
   with_ramp(() => {
     expect run_command("retime in.splash out.splash --curve ramp.txt")
@@ -499,9 +394,6 @@ const refused_curves: List<(Text, Text)> = [
   ("1 0\n# ", "line 2: this line doesn't end in a newline, so the curve may have been cut short"),
   ("", "the curve has no keys"),
 ]
-
-// It's damaged, but a run that succeeded would replace it.
-const old_cache = "SPLASH01 old"
 
 test "a curve that's refused is named, and leaves the old output alone" with scenarios {
   with_ramp(() => {
@@ -646,9 +538,7 @@ test "a lone frame's step is 0, and a step may be longer than any time" with sce
 
 test "plan reads no droplets, but says which file it can't use" with scenarios {
   with_ramp(() => {
-    var damaged = read_file_bytes("in.splash") else panic("it was packed")
-    damaged[damaged.size - 30] ^= 1
-    write_file("damaged.splash", damaged)
+    write_damaged(in_last_frame())
     expect run_command("plan damaged.splash ramp.txt") == run_command("plan in.splash ramp.txt")
     expect run_command("retime damaged.splash out.splash --curve ramp.txt").exit_code == 1
 
@@ -915,25 +805,25 @@ test "an output that can't be read isn't replaced" with scenarios {
 // ## Dumps that fail
 
 test "a dump that meets damage is marked, and deleting the mark salvages the rest" with scenarios {
-  with_sample(() => {
-    var damaged = read_file_bytes("in.splash") else panic("it was packed")
-    damaged[220] = 'X'
-    write_file("in.splash", damaged)
+  with_packed(sample, () => {
+    write_damaged(220)
+    damaged = bytes_of("damaged.splash")
 
     first_frame = sample.cut_text("frame 1").0
-    result = run_command("dump in.splash")
+    result = run_command("dump damaged.splash")
     expect result == CommandResult {
-      ..failure(1, "in.splash: at byte 183: the block's checksum is wrong"),
+      ..failure(1, "damaged.splash: at byte 183: the block's checksum is wrong"),
       stdout: "{first_frame}# incomplete",
     }
 
     write_file("dumped.txt", result.stdout)
-    expect run_command("pack dumped.txt in.splash") == failure(1, "dumped.txt: line 5: {cut_short}")
-    expect read_file_bytes("in.splash") == damaged
+    expect run_command("pack dumped.txt damaged.splash")
+      == failure(1, "dumped.txt: line 5: {cut_short}")
+    expect read_file_bytes("damaged.splash") == damaged
 
     write_file("dumped.txt", result.stdout.trim_suffix("# incomplete"))
-    expect run_command("pack dumped.txt in.splash") == CommandResult {}
-    expect run_command("dump in.splash") == CommandResult { stdout: first_frame }
+    expect run_command("pack dumped.txt damaged.splash") == CommandResult {}
+    expect run_command("dump damaged.splash") == CommandResult { stdout: first_frame }
   })
 }
 
@@ -958,12 +848,9 @@ fn check_dump(result: CommandResult) {
 
 test "wherever a cache is damaged, pack refuses its dump" with scenarios {
   with_packed(impact, () => {
-    var bytes = read_file_bytes("in.splash") else panic("it was packed")
-    for at in 0..bytes.size {
-      bytes[at] ^= 1
-      write_file("in.splash", bytes)
-      check_dump(run_command("dump in.splash"))
-      bytes[at] ^= 1
+    for at in 0..bytes_of("in.splash").size {
+      write_damaged(at)
+      check_dump(run_command("dump damaged.splash"))
     }
   })
 }
@@ -1020,10 +907,10 @@ type Change = rewritten | retimed | grown | cut
 
 test "whenever an input changes, a run uses one version of it or says so" with scenarios {
   (reading, change) = (each(Reading.all), each(Change.all))
-  scenarios.run(main, autostart: false, () => {
+  with_no_files(() => {
     [moved, other, whole] = [3, 2, 1].map(n => {
       write_take(n)
-      read_file_bytes(reading.input) else panic("it was just written")
+      bytes_of(reading.input)
     }) else panic("there are three takes")
 
     half = copy whole[..whole.size / 2]
@@ -1144,9 +1031,14 @@ test "with any options, a preview is the full result with some droplets left out
   with_packed(irregular.write(kinds, recorded), () => {
     write_file("curve.txt", "1 0\n5 {frames.seconds_text(second.time)}\n")
     full = retimed(options).lines().map(line => "{line}")
-    for (fraction, numbers) in [("0", ""), ("0.25", "13456"), ("0.999", "01234567")] {
-      expect retimed("{options} --keep {fraction}").lines().map(line => "{line}")
-        == full.filter(line => not line[0].is_digit() or numbers.has(line[0]))
+    previews: List<(Str, [Int])> = [
+      ("--keep 0", []),
+      (Preview.quarter.option, Preview.quarter.numbers),
+      ("--keep 0.999", Preview.whole.numbers),
+    ]
+    for (keep, numbers) in previews {
+      expect retimed("{options} {keep}").lines().map(line => "{line}")
+        == keep_numbers(full, numbers)
     }
   })
 }
