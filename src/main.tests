@@ -1,33 +1,14 @@
 // These tests run the real main on a simulated machine.
 import file_details
 import io
-import random
 import sim
 import server/scenarios {
   CommandResult, check_all_or_nothing, main_host, read_file_bytes, run_command, start_command,
   write_file,
 }
-import ./frames
-import ./models/irregular { Spacing }
 import ./runs/helpers {
-  Kinds, Parts, Preview, bytes_of, check_run, cut_short, failure, impact, in_last_frame,
-  keep_numbers, old_cache, ramp, retimed, sample, with_no_files, with_packed, with_ramp,
-  write_damaged,
-}
-
-test "a preview keeps the same droplet in every frame" with scenarios {
-  with_packed(sample, () => {
-    expect retimed("--slow 2 --keep 0.5") == """
-      attributes radius:float bounces:int
-      frame 0
-      1 0  0 0 0  1 8 0  1 0
-      frame 0.5
-      1 0  0.5 3 0  1 4 0  2 0
-      frame 1
-      1 0  1 4 0  1 0 0  3 10
-
-      """
-  })
+  bytes_of, cut_short, failure, impact, in_last_frame, old_cache, ramp, retimed, sample,
+  with_no_files, with_packed, with_ramp, write_damaged,
 }
 
 test "retime refuses what it can't do, and writes nothing" with scenarios {
@@ -144,207 +125,6 @@ test "whatever fails, --curve saves all of a cache or none of it" with scenarios
   with_ramp(() => {
     _ = retimed("")
     check_all_or_nothing("retime in.splash out.splash --curve ramp.txt", reads: ["dump out.splash"])
-  })
-}
-
-// ## Floors
-
-// Droplet 1 dies as it lands, 2 bounces, 3 is born on its way up, and 4 is still falling.
-const pool = """
-  attributes radius:float bounces:int
-  frame 0
-  1 0  0 0.5 0  1 -1 0  0.5 0
-  2 0  2 0.25 1  0 -4 2  0.25 0
-  4 0  5 3 0  0 -2 0  1 3
-  frame 1
-  2 0  2 0.25 3  0 4 2  0.75 1
-  3 0.25  -1 1 0  -1 2 0  0.125 0
-  4 0  5 1 0  0 -2 0  1 3
-
-  """
-
-test "--floor keeps droplets above it in slow motion" with scenarios {
-  with_packed(pool, () => {
-    expect run_command("retime in.splash out.splash {each("--slow 4", "--fps 4")} --floor 0")
-      == CommandResult { stdout: "wrote 5 frames from 2\n" }
-    expect run_command("dump out.splash").stdout == """
-      attributes radius:float bounces:int
-      frame 0
-      1 0  0 0.5 0  1 -1 0  0.5 0
-      2 0  2 0.25 1  0 -4 2  0.25 0
-      4 0  5 3 0  0 -2 0  1 3
-      frame 0.25
-      1 0  0.25 0.25 0  1 -1 0  0.5 0
-      2 0  2 0 1.5  0 0 2  0.375 0
-      4 0  5 2.5 0  0 -2 0  1 3
-      3 0.25  -0.25 0 0  -1 2 0  0.125 0
-      frame 0.5
-      1 0  0.5 0 0  1 -1 0  0.5 0
-      2 0  2 0 2  0 0 2  0.5 0
-      4 0  5 2 0  0 -2 0  1 3
-      3 0.25  -0.5 0 0  -1 2 0  0.125 0
-      frame 0.75
-      1 0  0.75 0 0  1 0 0  0.5 0
-      2 0  2 0 2.5  0 2 2  0.625 0
-      4 0  5 1.5 0  0 -2 0  1 3
-      3 0.25  -0.75 0.5 0  -1 2 0  0.125 0
-      frame 1
-      2 0  2 0.25 3  0 4 2  0.75 1
-      3 0.25  -1 1 0  -1 2 0  0.125 0
-      4 0  5 1 0  0 -2 0  1 3
-
-      """
-  })
-}
-
-test "a floor may be negative, and goes with a curve" with scenarios {
-  with_packed(pool, () => {
-    write_file("ramp.txt", "1001 0.25\n1003 0.5\n1004 0.75\n")
-    expect run_command("retime in.splash out.splash --curve ramp.txt --floor -0.5")
-      == CommandResult { stdout: "wrote 4 frames from 2\n" }
-    expect run_command("dump out.splash").stdout == """
-      attributes radius:float bounces:int
-      frame 0.25
-      1 0  0.25 0.25 0  1 -1 0  0.5 0
-      2 0  2 -0.5 1.5  0 -2 2  0.375 0
-      4 0  5 2.5 0  0 -2 0  1 3
-      3 0.25  -0.25 -0.5 0  -1 2 0  0.125 0
-      frame 0.375
-      1 0  0.375 0.125 0  1 -1 0  0.5 0
-      2 0  2 -0.5 1.75  0 0 2  0.4375 0
-      4 0  5 2.25 0  0 -2 0  1 3
-      3 0.25  -0.375 -0.25 0  -1 2 0  0.125 0
-      frame 0.5
-      1 0  0.5 0 0  1 -1 0  0.5 0
-      2 0  2 -0.5 2  0 0 2  0.5 0
-      4 0  5 2 0  0 -2 0  1 3
-      3 0.25  -0.5 0 0  -1 2 0  0.125 0
-      frame 0.75
-      1 0  0.75 -0.25 0  1 -1 0  0.5 0
-      2 0  2 -0.5 2.5  0 2 2  0.625 0
-      4 0  5 1.5 0  0 -2 0  1 3
-      3 0.25  -0.75 0.5 0  -1 2 0  0.125 0
-
-      """
-  })
-}
-
-test "a floor that's refused is named, and leaves the output as it was" with scenarios {
-  with_packed(pool, () => {
-    write_file("out.splash", old_cache)
-    for options in [
-      "--slow 4 --floor nan",
-      "--floor -1e39",
-      "--floor inf",
-      "--floor -inf",
-      "--floor low",
-      "--floor=",
-      "--floor",
-    ] {
-      result = run_command("retime in.splash out.splash {options}")
-      expect result.exit_code == 2 and result.stdout == ""
-      expect result.stderr.lines()[0].contains("--floor")
-      expect read_file_bytes("out.splash") == copy old_cache.bytes
-    }
-
-    expect run_command("retime --help").stdout.contains("--floor Y")
-  })
-}
-
-// The simulation itself has droplet 1 below a floor at 0, in its first frame.
-const sunk = "attributes\nframe 0\n1 0  0 -1 0  0 -1 0\nframe 1\n1 0  0 3 0  0 9 0\n"
-
-test "a frame on an old one keeps its values below the floor" with scenarios {
-  with_packed(sunk, () => {
-    keep = each("", "--keep 1", "--keep 0.5")
-    expect retimed("--floor 0 {keep}") == sunk
-
-    // The gap is worked out from the recorded height, and not from a lifted one.
-    expect retimed("{each("--slow 4", "--fps 4")} --floor 0 {keep}") == """
-      attributes
-      frame 0
-      1 0  0 -1 0  0 -1 0
-      frame 0.25
-      1 0  0 0 0  0 1.5 0
-      frame 0.5
-      1 0  0 0 0  0 4 0
-      frame 0.75
-      1 0  0 1.0625 0  0 6.5 0
-      frame 1
-      1 0  0 3 0  0 9 0
-
-      """
-  })
-}
-
-test "a preview keeps a recorded dip, and its gap is worked out from that" with scenarios {
-  with_packed(sunk, () => {
-    expect retimed("--slow 4/3 --floor 0 --keep 0.5")
-      == "attributes\nframe 0\n1 0  0 -1 0  0 -1 0\nframe 0.75\n1 0  0 1.0625 0  0 6.5 0\n"
-  })
-}
-
-// Droplet 1 is recorded below the floor twice. Droplet 2's number is reused, with the most overlap.
-const dipped = """
-  attributes bounces:int
-  frame 0
-  1 0  0 -0.5 0  0 -1 0  0
-  2 -1  3 1 0  0 0 0  5
-  frame 1
-  1 0  0 -0.25 0  0 -1 0  1
-  2 -0.000001  8 -1 0  2 -1 0  7
-
-  """
-
-test "a preview shows the dips that the full result has" with scenarios {
-  with_packed(dipped, () => {
-    write_file("out.splash", "")
-    expect run_command("retime in.splash out.splash --slow 2 --floor 0 {each("", "--keep 0.999")}")
-      == CommandResult { stdout: "wrote 3 frames from 2\n" }
-    expect run_command("dump out.splash").stdout == """
-      attributes bounces:int
-      frame 0
-      1 0  0 -0.5 0  0 -1 0  0
-      2 -1  3 1 0  0 0 0  5
-      frame 0.5
-      1 0  0 0 0  0 0 0  0
-      2 -0.000001  7 0 0  2 0 0  7
-      frame 1
-      1 0  0 -0.25 0  0 -1 0  1
-      2 -0.000001  8 -1 0  2 -1 0  7
-
-      """
-  })
-}
-
-test "a height is compared as it would be stored" with scenarios {
-  // Half way, the droplet is 1e-9 below 1, which is stored as 1.
-  with_packed("attributes\nframe 0\n1 0  0 1 0  0 -2e-9 0\nframe 1\n", () => {
-    expect retimed("--slow 2 --floor 1") == retimed("--slow 2")
-  })
-}
-
-type FloorHeight = Int where -60 <= it <= 60  // The recorded heights are from -50 to 50.
-
-test "a whole run with a floor is the run without one, lifted" (
-  kinds: Kinds,
-  spacing: Spacing,
-  parts: Parts,
-  floor_height: FloorHeight,
-  preview: Preview,
-  seed: u64,
-) with scenarios {
-  var rng = random.new(seed)
-  recorded = irregular.record(kinds, :zero, spacing, edit rng)
-  with_packed(irregular.write(kinds, recorded), () => {
-    options = "--slow {parts} {preview.option}"
-    plain = irregular.parse(kinds, retimed(options)) else panic("dump prints a listing")
-    expected = plain.map(shot => {
-      is_exact = recorded.any(earlier => earlier.time == shot.time)
-      if is_exact { shot } else { irregular.lifted(shot, F32(floor_height)) }
-    })
-
-    expect irregular.parse(kinds, retimed("{options} --floor {floor_height}")) == expected
   })
 }
 
@@ -550,94 +330,4 @@ test "whenever an input changes, a run uses one version of it or says so" with s
   })
 }
 
-// ## Births that waver
-
-const waver = "attributes bounces:int\nframe 2\n1 0.5  4 0 0  0 0 0  2\n"
-  + "frame 1\n1 0.500001  0 0 0  0 0 0  1\n"
-
-test "retime refuses a droplet whose birth wavers, and the other commands accept it"
-    with scenarios {
-  with_packed(waver, () => {
-    write_file("out.splash", old_cache)
-    expect run_command("retime in.splash out.splash --slow 4 {each("", "--keep 0")}") == failure(
-      1,
-      "in.splash: droplet 1 has two births: 0.500001 s in the frame at 1 s, "
-        + "and 0.5 s in the frame at 2 s",
-    )
-    expect read_file_bytes("out.splash") == copy old_cache.bytes
-
-    write_file("ramp.txt", "1 1\n2 2\n")
-    expect run_command("plan in.splash ramp.txt").exit_code == 0
-    expect run_command("dump in.splash").exit_code == 0
-  })
-}
-
-test "with any options, retime refuses just the recordings that have two births" (
-  spacing: Spacing,
-  seed: u64,
-) with scenarios {
-  var rng = random.new(seed), recorded = irregular.record([], :zero, spacing, edit rng)
-  if recorded.is_empty() { return }
-  irregular.shift_births(edit recorded, edit rng)
-  refusals = irregular.two_births(recorded).map(fault => failure(1, "in.splash: {fault}"))
-  var shuffled = copy recorded
-  rng.shuffle(edit shuffled)
-
-  with_packed(irregular.write([], shuffled), () => {
-    write_file("first.txt", "1 0\n")
-
-    // All but the first two skip some of the droplets or frames.
-    for options in [
-      "", "--slow 3 --floor 0", "--keep 0.25", "--keep 0", "--slow 1/9", "--fps 0.01",
-      "--curve first.txt",
-    ] {
-      write_file("out.splash", old_cache)
-      result = run_command("retime in.splash out.splash {options}")
-      if refusals.is_empty() {
-        expect result.exit_code == 0
-      } else {
-        expect refusals.has(result) and read_file_bytes("out.splash") == copy old_cache.bytes
-      }
-    }
-
-    // A smaller overlap counts as reuse.
-    if refusals.is_empty() {
-      check_run([], recorded, "--slow 3", irregular.slowed_times(recorded, 3, 1))
-    }
-  })
-}
-
 // ## Previews
-
-table Pacing | option: Str {
-  unchanged  | ""
-  slowed     | "--slow 3"
-  skipping   | "--slow 2/3"
-  at_a_rate  | "--fps 24"
-  keyed      | "--curve curve.txt"
-}
-
-test "with any options, a preview is the full result with some droplets left out" (
-  kinds: Kinds,
-  pacing: Pacing,
-  floor_height: FloorHeight?,
-  seed: u64,
-) with scenarios {
-  var rng = random.new(seed)
-  recorded = irregular.record(kinds, :zero, :usual, edit rng)
-  [_, second, ..] = recorded else return
-  options = pacing.option + (floor_height.map(y => " --floor {y}") else "")
-  with_packed(irregular.write(kinds, recorded), () => {
-    write_file("curve.txt", "1 0\n5 {frames.seconds_text(second.time)}\n")
-    full = retimed(options).lines().map(line => "{line}")
-    previews: List<(Str, [Int])> = [
-      ("--keep 0", []),
-      (Preview.quarter.option, Preview.quarter.numbers),
-      ("--keep 0.999", Preview.whole.numbers),
-    ]
-    for (keep, numbers) in previews {
-      expect retimed("{options} {keep}").lines().map(line => "{line}")
-        == keep_numbers(full, numbers)
-    }
-  })
-}

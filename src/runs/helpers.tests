@@ -58,6 +58,9 @@ pub const impact = """
 
 pub const ramp = "# Into slow motion at the impact.\n1001 0.5\n\n1003 2.5 ease 2\n1007 3.5\n"
 
+// The simulation itself has droplet 1 below a floor at 0, in its first frame.
+pub const sunk = "attributes\nframe 0\n1 0  0 -1 0  0 -1 0\nframe 1\n1 0  0 3 0  0 9 0\n"
+
 // It's damaged, but a run that succeeded would replace it.
 pub const old_cache = "SPLASH01 old"
 
@@ -90,7 +93,8 @@ pub fn retimed(options: Str) -> Text {
 // ## Comparing with the models
 
 pub type Kinds = List<irregular.Kind> where it.size <= 6
-pub type Parts = Int where 1 <= it <= 7  // The shortest gap has 7 ns.
+pub type Parts = Int where 1 <= it <= 7           // The shortest gap has 7 ns.
+pub type FloorHeight = Int where -60 <= it <= 60  // The recorded heights are from -50 to 50.
 
 // The models number their droplets from 0 to 7. Those that a quarter keeps are as in
 // thinning.tests.
