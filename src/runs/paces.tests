@@ -41,6 +41,14 @@ test "with no options, retime writes the same bytes" with scenarios {
   })
 }
 
+test "speeding up may leave just the first frame" with scenarios {
+  with_packed("attributes\nframe 1.5\nframe 0\nframe 0.75\n", () => {
+    expect run_command("retime in.splash out.splash --slow 0.4")
+      == CommandResult { stdout: "wrote 1 frame from 3\n" }
+    expect run_command("dump out.splash").stdout == "attributes\nframe 0\n"
+  })
+}
+
 // A listing can't hold a NaN's bits, so the models never try them.
 test "a cache that's slowed and sped up again has the same bytes, whatever its floats"
     with scenarios {

@@ -3,7 +3,9 @@ import random
 import server/scenarios { CommandResult, run_command, write_file }
 import ../frames
 import ../models/irregular
-import ./helpers { FloorHeight, Kinds, Preview, keep_numbers, retimed, sample, sunk, with_packed }
+import ./helpers {
+  FloorHeight, Kinds, Preview, failure, keep_numbers, retimed, sample, sunk, with_packed,
+}
 
 test "a preview keeps the same droplet in every frame" with scenarios {
   with_packed(sample, () => {
@@ -89,6 +91,64 @@ test "with any options, a preview is the full result with some droplets left out
     for (keep, numbers) in previews {
       expect retimed("{options} {keep}").lines().map(line => "{line}")
         == keep_numbers(full, numbers)
+    }
+  })
+}
+
+// The frames are out of order. The middle one misses droplet 3, and droplet 4 blows up in it.
+const spray = """
+  attributes radius:float bounces:int
+  frame 1.5
+  4 0  7 7 7  0 0 0  1 2
+  3 -1  5 9 0  0 4 0  2 6
+  2 0  2 2 2  0 0 0  1 0
+  1 0  3 0 0  2 -3 0  3 1
+  frame 0
+  1 0  0 0 0  2 3 0  0 0
+  2 0  2 2 2  0 0 0  1 0
+  3 -1  5 0 0  0 2 0  1 5
+  4 0  7 7 7  0 0 0  1 0
+  frame 0.75
+  2 0  2 2 2  0 0 0  1 0
+  1 0  1.5 1.125 0  2 0 0  1.5 0
+  4 0  Infinity 7 7  0 0 0  NaN 1
+
+  """
+
+test "a preview of an untidy recording outlasts the runs that fail to replace it" with scenarios {
+  with_packed(spray, () => {
+    expect run_command("retime in.splash in.splash --slow 2")
+      == failure(2, "the output would overwrite the input")
+    expect run_command("retime in.splash preview.splash --slow 3/2 --keep 0.25")
+      == CommandResult { stdout: "wrote 4 frames from 3\n" }
+
+    write_file("early.txt", "attributes\nframe 1\n5 1.000000001  0 0 0  0 0 0\n")
+    expect run_command("pack early.txt preview.splash")
+      == failure(1, "early.txt: line 2: in this frame, droplet 5 appears before its birth")
+    expect run_command("retime missing.splash preview.splash")
+      == failure(3, "missing.splash: no such file or folder")
+
+    expect run_command("dump preview.splash") == CommandResult {
+      stdout: """
+        attributes radius:float bounces:int
+        frame 0
+        1 0  0 0 0  2 3 0  0 0
+        3 -1  5 0 0  0 2 0  1 5
+        4 0  7 7 7  0 0 0  1 0
+        frame 0.5
+        1 0  1 1 0  2 1 0  1 0
+        3 -1  5 1 0  0 2 0  1 5
+        4 0  7 7 7  0 0 0  1 0
+        frame 1
+        1 0  2 1 0  2 -1 0  2 0
+        4 0  Infinity 7 7  0 0 0  NaN 1
+        3 -1  5 7 0  0 4 0  2 6
+        frame 1.5
+        4 0  7 7 7  0 0 0  1 2
+        3 -1  5 9 0  0 4 0  2 6
+        1 0  3 0 0  2 -3 0  3 1
+
+        """,
     }
   })
 }
