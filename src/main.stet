@@ -1,9 +1,7 @@
-// The command line, and the only place where a file is written.
+// The command line.
 import cli
 import io
-import sockets
 import system
-import tasks
 import ./births
 import ./cache
 import ./cache_file
@@ -14,29 +12,17 @@ import ./listing
 import ./plan
 import ./ratio { Ratio }
 import ./retimer { Retimer, is_written }
+import ./saving
 import ./schedule { Pace, Schedule }
 import ./text_lines
 import ./thinning { Fraction }
 import ./watched
 
 // A cache is only ever saved whole, and never over the file that it's made from.
-claim never uses files except [files.read, save_cache]
+claim never uses files except [files.read, saving.save_cache]
 
 // A save never starts over a regular file that's neither empty nor a cache.
-claim before io.save_with(path, _, _) { was_found_replaceable(path) }
-
-spec fn was_found_replaceable(path: Path) -> Bool {
-  last io.stat(path) returned found
-    and (found is not some(stat) or stat.kind != :file or was_read_as_empty_or_cache(path))
-}
-
-spec fn was_read_as_empty_or_cache(path: Path) -> Bool {
-  name = path.display()
-  (last io.File.size(file) returned 0 and file.name == name)
-    or (last io.File.read_exact(file, 0, 8) returned some(start)
-      and file.name == name
-      and start == cache.signature)
-}
+claim before io.save_with(path, _, _) { saving.was_found_replaceable(path) }
 
 // Slows or thins a recording of droplets.
 type Command =
@@ -73,75 +59,11 @@ fn Retiming.pace(self) -> Pace {
   :slowed(@slow else Ratio { numerator: 1, denominator: 1 })
 }
 
-type OutputIsInput {}
 type OutputIsCurve {}
-type OutputIsNotCache { name: Text }
-
-// Saves what `fill` adds, and then the block that ends a cache. If it fails or a signal stops it,
-// nothing is changed. A `fill` that computes for long between adds calls `stop_if_interrupted`.
-fn save_cache<E>(input: Path, output: Path, fill: fn(fn([u8]) fails io.Error) fails E | io.Error) {
-  claim never uses files except [files.read, io.save_with]
-  claim before io.save_with(path, _, _) { io.is_same_file(input, path) returned false }
-
-  // The end is written. The claims of `run` cover the blocks before it.
-  claim if succeeds { write_end returned _ }
-
-  if io.is_same_file(input, output) { fail OutputIsInput {} }
-  check_replaceable(output)
-
-  // A signal that wasn't caught would leave the unfinished file behind.
-  (_, received) = sockets.until_signal([:int, :term, :hup], 5s, () => {
-    io.save_with(output, add => {
-      fill(bytes => {
-        claim if succeeds { write_block(bytes) returned _ }
-
-        stop_if_interrupted(output)
-        write_block(bytes, add)
-      })
-
-      // A run may be long, and something else may have been written there since it began.
-      check_replaceable(output)
-      write_end(add)
-    })
-  })
-
-  if received is some(signal) { Signals.exit_with_signal(signal) }
-}
-
-// Only a regular file is opened, since opening a pipe would disturb its writer. A save replaces no
-// other kind.
-fn check_replaceable(output: Path) {
-  if io.stat(output)?.kind != :file { return }
-  file = io.open(output)
-  if file.size() > 0 and not cache_file.has_signature(file) {
-    fail OutputIsNotCache { name: file.name }
-  }
-}
-
-fn write_end(add: fn([u8]) fails io.Error) {
-  claim if succeeds {
-    last cache.encode_end returned end and write_block(end) returned _
-  }
-
-  write_block(cache.encode_end(), add)
-}
-
-// A claim can't name `add`, so every block goes through here. What this does is only tested.
-fn write_block(bytes: [u8], add: fn([u8]) fails io.Error) { add(bytes) }
-
-// Whether these bytes are the block that was just encoded. The first has the signature before it.
-spec fn is_latest_block(bytes: [u8]) -> Bool {
-  last cache.block returned block and (bytes == block or bytes == cache.signature + block)
-}
-
-// A signal is only noticed at a wait.
-fn stop_if_interrupted(output: Path) {
-  if not tasks.yield_now() { fail io.error(output, :canceled) }
-}
 
 fn retime(input: Path, output: Path, options: Retiming) {
   // The file that's protected from the save is the recording.
-  claim before save_cache(protected, _, _) { last cache_file.open(protected) returned _ }
+  claim before saving.save_cache(protected, _, _) { last cache_file.open(protected) returned _ }
 
   // The curve is protected too.
   claim before io.save_with(saved, _, _) {
@@ -216,7 +138,7 @@ fn retime(input: Path, output: Path, options: Retiming) {
   recording = cache_file.open(input)
   old_times = recording.times()
   var retimer = Retimer(Schedule(old_times, pace))
-  save_cache(input, output, add => {
+  saving.save_cache(input, output, add => {
     add(cache.encode_start(recording.attributes))
     write_frames(recording, edit retimer, options, output, bytes => add(bytes))
   })
@@ -246,7 +168,7 @@ fn write_frames(
 
   var checker = births.Checker()
   recording.each_frame(frame => {
-    stop_if_interrupted(output)
+    saving.stop_if_interrupted(output)
     checker.add(frame) catch two_births {
       recording.source.check_unchanged()  // They may be from two takes.
       fail two_births
@@ -345,13 +267,13 @@ fn write_plan(planned: Schedule, first_number: Int, add: fn([u8]) fails io.Error
 }
 
 fn pack(input: Path, output: Path) {
-  claim before save_cache(protected, _, _) { last watched.open(protected) returned _ }
+  claim before saving.save_cache(protected, _, _) { last watched.open(protected) returned _ }
 
   claim if succeeds { write_listing returned _ }
   claim never uses cache.encode_frame except [write_listing]
 
   source = watched.open(input)
-  save_cache(input, output, add => {
+  saving.save_cache(input, output, add => {
     source.read_in_order((edit lines) => write_listing(edit lines, bytes => add(bytes)))
   })
 }
@@ -429,13 +351,13 @@ fn dump(input: Path, edit has_begun_listing: Bool) {
 
 fn run(command: Command, edit has_begun_listing: Bool) {
   // Each block that's encoded is written once, before the next is encoded, and nothing else is.
-  claim before cache.block(_, _) { write_block.calls.size == cache.block.calls.size }
-  claim before write_block(bytes, _) { is_latest_block(bytes) }
+  claim before cache.block(_, _) { saving.write_block.calls.size == cache.block.calls.size }
+  claim before saving.write_block(bytes, _) { saving.is_latest_block(bytes) }
 
   // Nothing follows the end.
   claim before cache.block(_, _) { cache.encode_end never called }
-  claim before write_block(_, _) {
-    after cache.encode_end returned _ { write_block never called }
+  claim before saving.write_block(_, _) {
+    after cache.encode_end returned _ { saving.write_block never called }
   }
 
   match command {
@@ -482,9 +404,9 @@ pub fn main() -> u8 {
       curve.NoKeys(_) => report(invalid_input, "{command.text_name()}: the curve has no keys")
       cache_file.Damage(damage) => report(invalid_input, "{command.input_name()}: {damage}")
       births.TwoBirths(fault) => report(invalid_input, "{command.input_name()}: {fault}")
-      OutputIsInput(_) => report(invalid_command, "the output would overwrite the input")
+      saving.OutputIsInput(_) => report(invalid_command, "the output would overwrite the input")
       OutputIsCurve(_) => report(invalid_command, "the output would overwrite the curve")
-      OutputIsNotCache(output) =>
+      saving.OutputIsNotCache(output) =>
         report(invalid_command, "{output.name} isn't a cache, so it won't be replaced")
       schedule.TooFine(_) => report(invalid_command, "the new frames would be under 1 ns apart")
       io.Error(error) if error.reason is :canceled => file_failure  // It ends by its signal.
