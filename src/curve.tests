@@ -1,14 +1,6 @@
+import ./curve_file { curve_of }
 import ./models/irregular { Start }
 import ./models/ramps { Few, Legs }
-
-pub fn curve_of(text: Str) -> Curve {
-  var keys = List<Key>()
-  for i, line in text.lines() {
-    if parse_key(line, i + 1) is some(key) { keys.push(key) }
-  }
-
-  Curve(keys)
-}
 
 fn complaint(text: Str) -> Text {
   _ = curve_of(text) catch Mistake(mistake) { return "{mistake}" }

@@ -5,7 +5,8 @@ import system
 import ./births
 import ./cache
 import ./cache_file
-import ./curve { Curve, Key }
+import ./curve
+import ./curve_file { read_curve }
 import ./floor { Floor }
 import ./frames { Frame }
 import ./listing
@@ -14,7 +15,7 @@ import ./ratio { Ratio }
 import ./retimer { Retimer, is_written }
 import ./saving
 import ./schedule { Pace, Schedule }
-import ./text_lines
+import ./text_lines { read_whole_line }
 import ./thinning { Fraction }
 import ./watched
 
@@ -131,10 +132,10 @@ fn retime(input: Path, output: Path, options: Retiming) {
       and write_frames_up_to.calls.size == recorded.size
   }
 
-  curve_file = options.curve?.path()
-  if curve_file is some(path) and io.is_same_file(path, output) { fail OutputIsCurve {} }
+  curve_path = options.curve?.path()
+  if curve_path is some(path) and io.is_same_file(path, output) { fail OutputIsCurve {} }
 
-  pace: Pace = if curve_file is some(path) { :along(read_curve(path)) } else { options.pace() }
+  pace: Pace = if curve_path is some(path) { :along(read_curve(path)) } else { options.pace() }
   recording = cache_file.open(input)
   old_times = recording.times()
   var retimer = Retimer(Schedule(old_times, pace))
@@ -222,7 +223,7 @@ fn write_frames_up_to(
   })
 }
 
-fn print_plan(input: Path, curve_file: Path) {
+fn print_plan(input: Path, curve_path: Path) {
   claim never uses files except [files.read]
 
   // The schedule is made just as `retime` makes it.
@@ -230,7 +231,7 @@ fn print_plan(input: Path, curve_file: Path) {
     last cache_file.open(input) returned _
       and last cache_file.Recording.times returned recorded
       and times == recorded
-      and last read_curve(curve_file) returned keyed
+      and last read_curve(curve_path) returned keyed
       and pace == :along(keyed)
   }
 
@@ -243,7 +244,7 @@ fn print_plan(input: Path, curve_file: Path) {
 
   claim if succeeds { write_plan returned _ }
 
-  keyed = read_curve(curve_file)
+  keyed = read_curve(curve_path)
   first_number = keyed.first_number()
   planned = Schedule(cache_file.open(input).times(), :along(keyed))
   io.with_stdout(add => write_plan(planned, first_number, bytes => add(bytes)))
@@ -317,29 +318,6 @@ fn write_listing(edit lines: io.Reader, add: fn([u8]) fails io.Error) {
   if parser.finish() is some(frame) { add(cache.encode_frame(frame)) }
 }
 
-fn read_curve(path: Path) -> Curve {
-  watched.open(path).read_in_order((edit lines) => parse_curve(edit lines))
-}
-
-fn parse_curve(edit lines: io.Reader) -> Curve {
-  var keys = List<Key>(), line_number = 1
-  while read_whole_line(edit lines, "curve", line_number) is some(line) {
-    if curve.parse_key(line, line_number) is some(key) { keys.push(key) }
-    line_number += 1
-  }
-
-  Curve(keys)
-}
-
-// A line's end is only known by its newline, since a pipe looks finished even if its writer died.
-fn read_whole_line(edit lines: io.Reader, kind_of_file: Str, line_number: Int) -> List<u8>? {
-  start = lines.position()
-  line = try lines.read_until('\n')
-  has_newline = lines.position() - start > line.size
-  if not has_newline { fail text_lines.cut_short(kind_of_file, line_number) }
-  line
-}
-
 fn dump(input: Path, edit has_begun_listing: Bool) {
   recording = cache_file.open(input)
   has_begun_listing = true
@@ -362,7 +340,7 @@ fn run(command: Command, edit has_begun_listing: Bool) {
 
   match command {
     :retime(input, output, options) => retime(input.path(), output.path(), options)
-    :plan(input, curve_file) => print_plan(input.path(), curve_file.path())
+    :plan(input, curve_path) => print_plan(input.path(), curve_path.path())
     :pack(input, output) => pack(input.path(), output.path())
     :dump(input) => dump(input.path(), edit has_begun_listing)
   }

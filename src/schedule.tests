@@ -1,3 +1,4 @@
+import ./curve_file { curve_of }
 import ./models/irregular { Shot, Start }
 import ./models/ramps { Legs }
 import ./ratio { Term }
@@ -76,7 +77,7 @@ test "a rate snaps to old times as the model does" (misses: List<NearMiss>, star
 }
 
 fn along(old_times: [Time], keys: Str) -> List<Time> {
-  new_times(old_times, :along(curve.curve_of(keys)))
+  new_times(old_times, :along(curve_of(keys)))
 }
 
 test "a key may be a microsecond outside the recording, and no more" {

@@ -1,4 +1,5 @@
 // What listings and curves have in common: lines of words, with comments and blank lines between.
+import io
 
 const byte_order_mark = "\u{feff}"
 
@@ -6,6 +7,15 @@ pub data Mistake { line_number: Int, message: Text }
 
 Mistake is Shown {
   fn text(self) -> Text { "line {@line_number}: {@message}" }
+}
+
+// A line's end is only known by its newline, since a pipe looks finished even if its writer died.
+pub fn read_whole_line(edit lines: io.Reader, kind_of_file: Str, line_number: Int) -> List<u8>? {
+  start = lines.position()
+  line = try lines.read_until('\n')
+  has_newline = lines.position() - start > line.size
+  if not has_newline { fail cut_short(kind_of_file, line_number) }
+  line
 }
 
 // A comment has no words, like a blank line.
@@ -20,8 +30,7 @@ pub fn not_a(expected: Str, word: Str, line_number: Int) -> Mistake {
   Mistake { line_number, message: "expected a {expected}, but found {word}" }
 }
 
-// The mistake of a last line that has no newline, which mustn't be used.
-pub fn cut_short(kind_of_file: Str, line_number: Int) -> Mistake {
+fn cut_short(kind_of_file: Str, line_number: Int) -> Mistake {
   Mistake {
     line_number,
     message: "this line doesn't end in a newline, so the {kind_of_file} may have been cut short",
