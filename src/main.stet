@@ -1,12 +1,12 @@
 // The command line.
 import cli
 import io
-import system
 import ./births
 import ./cache
 import ./cache_file
-import ./curve
+import ./commands/dump
 import ./curve_file { read_curve }
+import ./failures { exit_code_of }
 import ./floor { Floor }
 import ./frames { Frame }
 import ./listing
@@ -59,8 +59,6 @@ fn Retiming.pace(self) -> Pace {
   if @fps is some(rate) { return :per_second(rate) }
   :slowed(@slow else Ratio { numerator: 1, denominator: 1 })
 }
-
-type OutputIsCurve {}
 
 fn retime(input: Path, output: Path, options: Retiming) {
   // The file that's protected from the save is the recording.
@@ -133,7 +131,7 @@ fn retime(input: Path, output: Path, options: Retiming) {
   }
 
   curve_path = options.curve?.path()
-  if curve_path is some(path) and io.is_same_file(path, output) { fail OutputIsCurve {} }
+  if curve_path is some(path) { saving.protect_curve(path, output) }
 
   pace: Pace = if curve_path is some(path) { :along(read_curve(path)) } else { options.pace() }
   recording = cache_file.open(input)
@@ -318,16 +316,7 @@ fn write_listing(edit lines: io.Reader, add: fn([u8]) fails io.Error) {
   if parser.finish() is some(frame) { add(cache.encode_frame(frame)) }
 }
 
-fn dump(input: Path, edit has_begun_listing: Bool) {
-  recording = cache_file.open(input)
-  has_begun_listing = true
-  io.with_stdout(add => {
-    add(listing.attributes_text(recording.attributes))
-    recording.each_frame(frame => add(listing.frame_text(frame)))
-  })
-}
-
-fn run(command: Command, edit has_begun_listing: Bool) {
+fn run(command: Command) -> u8 {
   // Each block that's encoded is written once, before the next is encoded, and nothing else is.
   claim before cache.block(_, _) { saving.write_block.calls.size == cache.block.calls.size }
   claim before saving.write_block(bytes, _) { saving.is_latest_block(bytes) }
@@ -339,33 +328,12 @@ fn run(command: Command, edit has_begun_listing: Bool) {
   }
 
   match command {
-    :retime(input, output, options) => retime(input.path(), output.path(), options)
-    :plan(input, curve_path) => print_plan(input.path(), curve_path.path())
-    :pack(input, output) => pack(input.path(), output.path())
-    :dump(input) => dump(input.path(), edit has_begun_listing)
+    :retime(input, output, options) =>
+      exit_code_of(input, options.curve, () => retime(input.path(), output.path(), options))
+    :plan(input, curve) => exit_code_of(input, curve, () => print_plan(input.path(), curve.path()))
+    :pack(input, output) => exit_code_of(input, none, () => pack(input.path(), output.path()))
+    :dump(input) => dump.run(input)
   }
-}
-
-fn Command.input_name(self) -> Str {
-  match self {
-    :retime(input, _, _) | :plan(input, _) | :pack(input, _) | :dump(input) => input.text()
-  }
-}
-
-// The listing or the curve, which is where a mistake in a line is.
-fn Command.text_name(self) -> Str {
-  match self {
-    :retime(_, _, Retiming { curve: some(file), .. }) | :plan(_, file) => file.text()
-    else => @input_name()
-  }
-}
-
-const invalid_input: u8 = 1
-const invalid_command: u8 = 2
-const file_failure: u8 = 3
-
-fn report(exit_code: u8, message: Str) -> u8 {
-  io.report(exit_code, "splash: {system.unquoted_line(message)}")
 }
 
 pub fn main() -> u8 {
@@ -375,30 +343,5 @@ pub fn main() -> u8 {
     or io.write_stdout("# incomplete") called
 
   command = cli.read<Command>("splash") catch e { return cli.report(e) }
-  var has_begun_listing = false
-  run(command, edit has_begun_listing) catch e {
-    exit_code = match e {
-      text_lines.Mistake(mistake) => report(invalid_input, "{command.text_name()}: {mistake}")
-      curve.NoKeys(_) => report(invalid_input, "{command.text_name()}: the curve has no keys")
-      cache_file.Damage(damage) => report(invalid_input, "{command.input_name()}: {damage}")
-      births.TwoBirths(fault) => report(invalid_input, "{command.input_name()}: {fault}")
-      saving.OutputIsInput(_) => report(invalid_command, "the output would overwrite the input")
-      OutputIsCurve(_) => report(invalid_command, "the output would overwrite the curve")
-      saving.OutputIsNotCache(output) =>
-        report(invalid_command, "{output.name} isn't a cache, so it won't be replaced")
-      schedule.TooFine(_) => report(invalid_command, "the new frames would be under 1 ns apart")
-      io.Error(error) if error.reason is :canceled => file_failure  // It ends by its signal.
-      io.Error(error) => report(file_failure, "{error.unquoted()}")
-    }
-
-    // This comes after the message, which under `2>&1` would make it a whole comment. If it can't
-    // be written, the failure that was reported still stands.
-    if has_begun_listing {
-      io.write_stdout(listing.incomplete_mark) catch _ {}
-    }
-
-    return exit_code
-  }
-
-  0
+  run(command)
 }

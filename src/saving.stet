@@ -6,6 +6,7 @@ import ./cache
 import ./cache_file
 
 pub type OutputIsInput {}
+pub type OutputIsCurve {}
 pub data OutputIsNotCache { name: Text }
 
 // Saves what `fill` adds, and then the block that ends a cache. If it fails or a signal stops it,
@@ -41,6 +42,11 @@ pub fn save_cache<E>(
   })
 
   if received is some(signal) { Signals.exit_with_signal(signal) }
+}
+
+// `save_cache` protects just one input, so a run that reads a curve as well calls this first.
+pub fn protect_curve(curve: Path, output: Path) {
+  if io.is_same_file(curve, output) { fail OutputIsCurve {} }
 }
 
 // A signal is only noticed at a wait.
