@@ -5,19 +5,18 @@ import ./births
 import ./cache
 import ./cache_file
 import ./commands/dump
+import ./commands/pack
+import ./commands/plan
 import ./curve_file { read_curve }
 import ./failures { exit_code_of }
 import ./floor { Floor }
 import ./frames { Frame }
 import ./listing
-import ./plan
 import ./ratio { Ratio }
 import ./retimer { Retimer, is_written }
 import ./saving
 import ./schedule { Pace, Schedule }
-import ./text_lines { read_whole_line }
 import ./thinning { Fraction }
-import ./watched
 
 // A cache is only ever saved whole, and never over the file that it's made from.
 claim never uses files except [files.read, saving.save_cache]
@@ -221,101 +220,6 @@ fn write_frames_up_to(
   })
 }
 
-fn print_plan(input: Path, curve_path: Path) {
-  claim never uses files except [files.read]
-
-  // The schedule is made just as `retime` makes it.
-  claim before Schedule.new(times, pace) {
-    last cache_file.open(input) returned _
-      and last cache_file.Recording.times returned recorded
-      and times == recorded
-      and last read_curve(curve_path) returned keyed
-      and pace == :along(keyed)
-  }
-
-  claim before write_plan(followed, first, _) {
-    last Schedule.new returned made
-      and identical(followed, made)
-      and last read_curve returned keyed
-      and first == keyed.keys[0].number
-  }
-
-  claim if succeeds { write_plan returned _ }
-
-  keyed = read_curve(curve_path)
-  first_number = keyed.first_number()
-  planned = Schedule(cache_file.open(input).times(), :along(keyed))
-  io.with_stdout(add => write_plan(planned, first_number, bytes => add(bytes)))
-}
-
-// Each frame gets one line, in order. How a line is written is only tested.
-fn write_plan(planned: Schedule, first_number: Int, add: fn([u8]) fails io.Error) {
-  claim before plan.Entry.line(entry) {
-    plan.is_planned(entry, planned, first_number, plan.Entry.line.calls.size)
-  }
-
-  claim if succeeds { planned.due_time(plan.Entry.line.calls.size) is none }
-
-  var index = 0
-  while plan.entry_at(planned, first_number, index) is some(entry) {
-    invariant index == plan.Entry.line.calls.size
-
-    add(entry.line())
-    index += 1
-  }
-}
-
-fn pack(input: Path, output: Path) {
-  claim before saving.save_cache(protected, _, _) { last watched.open(protected) returned _ }
-
-  claim if succeeds { write_listing returned _ }
-  claim never uses cache.encode_frame except [write_listing]
-
-  source = watched.open(input)
-  saving.save_cache(input, output, add => {
-    source.read_in_order((edit lines) => write_listing(edit lines, bytes => add(bytes)))
-  })
-}
-
-fn write_listing(edit lines: io.Reader, add: fn([u8]) fails io.Error) {
-  // The whole listing is read, and each line goes to the parser.
-  claim before listing.Parser.add_line(_, line) {
-    last io.Reader.read_until returned some(read) and line == read
-  }
-
-  claim if succeeds {
-    last io.Reader.read_until returned none
-      and listing.Parser.add_line.calls.size == io.Reader.read_until.calls.size - 1
-  }
-
-  // Every frame that the parser starts is encoded, once and in order, just as it was checked.
-  claim before cache.encode_frame(frame) {
-    last Frame.checked returned checked
-      and identical(frame, checked)
-      and cache.encode_frame.calls.size == Frame.checked.calls.size - 1
-  }
-
-  claim if succeeds {
-    cache.encode_frame.calls.size == listing.Parser.start_frame.calls.size
-  }
-
-  var parser = listing.Parser.new()
-  while read_whole_line(edit lines, "listing", parser.line_number + 1) is some(line) {
-    invariant listing.Parser.add_line.calls.size == io.Reader.read_until.calls.size
-    invariant cache.encode_frame.calls.size == Frame.checked.calls.size
-    invariant cache.encode_frame.calls.size + parser.open_frames()
-      == listing.Parser.start_frame.calls.size
-
-    match parser.add_line(line) {
-      some(:attributes(attributes)) => add(cache.encode_start(attributes))
-      some(:frame(frame)) => add(cache.encode_frame(frame))
-      none => {}
-    }
-  }
-
-  if parser.finish() is some(frame) { add(cache.encode_frame(frame)) }
-}
-
 fn run(command: Command) -> u8 {
   // Each block that's encoded is written once, before the next is encoded, and nothing else is.
   claim before cache.block(_, _) { saving.write_block.calls.size == cache.block.calls.size }
@@ -330,8 +234,8 @@ fn run(command: Command) -> u8 {
   match command {
     :retime(input, output, options) =>
       exit_code_of(input, options.curve, () => retime(input.path(), output.path(), options))
-    :plan(input, curve) => exit_code_of(input, curve, () => print_plan(input.path(), curve.path()))
-    :pack(input, output) => exit_code_of(input, none, () => pack(input.path(), output.path()))
+    :plan(input, curve) => exit_code_of(input, curve, () => plan.run(input.path(), curve.path()))
+    :pack(input, output) => exit_code_of(input, none, () => pack.run(input.path(), output.path()))
     :dump(input) => dump.run(input)
   }
 }
