@@ -1,4 +1,5 @@
-// Turns a stream of old frames into a stream of new ones. It holds only the last old frame.
+// Turns a stream of old frames into a stream of new ones, lifted onto a floor if there is one. It
+// holds only the last old frame.
 import ./blending
 import ./floor { Floor, is_lifted }
 import ./frames { Frame, Time }
@@ -9,6 +10,7 @@ import ./schedule { Schedule }
 
 pub type Retimer {
   pub readonly schedule: Schedule,
+  pub readonly floor: Floor?,
   pub readonly frames_made: Size,
   pub readonly previous: Frame?,
 }
@@ -17,8 +19,8 @@ pub type Retimer {
     earlier.time < next
   }
 
-pub fn Retimer.new(take schedule: Schedule) -> Retimer {
-  Retimer { schedule, frames_made: 0, previous: none }
+pub fn Retimer.new(take schedule: Schedule, floor: Floor?) -> Retimer {
+  Retimer { schedule, floor, frames_made: 0, previous: none }
 }
 
 // Whether a new frame has the right contents for its time, given the last two old ones.
@@ -56,7 +58,7 @@ pub fn Retimer.add<E>(edit self, take frame: Frame, emit: fn(Frame) fails E) {
   require @previous is not some(earlier) or earlier.time < frame.time
   require @previous is not none or @next_time_before(frame.time) is none
 
-  claim identical(@schedule, old @schedule)
+  claim identical(@schedule, old @schedule) and @floor == old @floor
   claim if succeeds { identical(@previous, some(old frame)) }
 
   // The only old frame that a new one can fall on here is this one, and then it's an exact copy.
@@ -69,7 +71,7 @@ pub fn Retimer.add<E>(edit self, take frame: Frame, emit: fn(Frame) fails E) {
     gap = Gap(earlier, frame)
     while @next_time_before(frame.time) is some(time) {
       proof schedule.times_rise(@schedule, @frames_made)
-      deliver(blending.frame_at(gap, time), edit @frames_made, emit)
+      deliver(frame_in_gap(gap, time, @floor), edit @frames_made, emit)
     }
   }
 
@@ -77,6 +79,12 @@ pub fn Retimer.add<E>(edit self, take frame: Frame, emit: fn(Frame) fails E) {
   if @schedule.time_of(@frames_made) == frame.time { deliver(frame, edit @frames_made, emit) }
 
   @previous = frame
+}
+
+// Only these frames are lifted, since one that falls on an old frame has to keep the old values.
+fn frame_in_gap(gap: Gap, time: Time, optional_floor: Floor?) -> Frame {
+  blended = blending.frame_at(gap, time)
+  if optional_floor is some(floor) { floor.lift(blended) } else { blended }
 }
 
 fn deliver<E>(frame: Frame, edit count: Size, emit: fn(Frame) fails E) {

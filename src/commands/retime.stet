@@ -49,7 +49,7 @@ pub fn run(input: Path, output: Path, options: Retiming) {
   }
 
   // Each frame that's decoded goes to the retimer. It's thinned only if --keep says so.
-  claim before write_frames_up_to(frame, _, _, _) {
+  claim before write_frames_up_to(frame, _, _) {
     last cache.decode_frame returned recorded and match options.keep {
       none => identical(frame, recorded)
       some(fraction) => thinning.is_thinned(frame, recorded, fraction)
@@ -72,7 +72,7 @@ pub fn run(input: Path, output: Path, options: Retiming) {
   }
 
   // The floor is the one that was asked for.
-  claim before write_frames_up_to(_, _, floor, _) { floor == options.floor }
+  claim before write_frames_up_to(_, retimer, _) { retimer.floor == options.floor }
 
   // There's one schedule, for the pace that was asked for and all of the recording's times.
   claim Schedule.new.calls.size <= 1
@@ -89,7 +89,7 @@ pub fn run(input: Path, output: Path, options: Retiming) {
 
   // Every frame that's encoded comes from a retimer that follows that schedule, and has counted it.
   claim never uses cache.encode_frame except [write_frames_up_to]
-  claim before write_frames_up_to(_, retimer, _, _) {
+  claim before write_frames_up_to(_, retimer, _) {
     last Schedule.new returned planned and identical(retimer.schedule, planned)
   }
 
@@ -99,7 +99,7 @@ pub fn run(input: Path, output: Path, options: Retiming) {
   }
 
   // The retimer gets a frame for each of the recording's times, so it reaches the schedule's end.
-  claim before write_frames_up_to(frame, _, _, _) {
+  claim before write_frames_up_to(frame, _, _) {
     last cache_file.Recording.times returned recorded
       and recorded.get(write_frames_up_to.calls.size) == frame.time
   }
@@ -115,7 +115,7 @@ pub fn run(input: Path, output: Path, options: Retiming) {
   pace: Pace = if curve_path is some(path) { :along(read_curve(path)) } else { options.pace() }
   recording = cache_file.open(input)
   old_times = recording.times()
-  var retimer = Retimer(Schedule(old_times, pace))
+  var retimer = Retimer(Schedule(old_times, pace), options.floor)
   saving.save_cache(input, output, add => {
     add(cache.encode_start(recording.attributes))
     write_frames(recording, edit retimer, options, output, bytes => add(bytes))
@@ -140,7 +140,7 @@ fn write_frames(
   }
 
   // The retimer goes on counting each frame that's encoded.
-  claim before write_frames_up_to(_, followed, _, _) {
+  claim before write_frames_up_to(_, followed, _) {
     followed.frames_made == old retimer.frames_made + cache.encode_frame.calls.size
   }
 
@@ -152,20 +152,15 @@ fn write_frames(
       fail two_births
     }
 
-    write_frames_up_to(thinning.thin(frame, options.keep else 1), edit retimer, options.floor, add)
+    write_frames_up_to(thinning.thin(frame, options.keep else 1), edit retimer, add)
   })
 }
 
 // These claims are about the frames that get encoded, however the retimer passes them on.
-fn write_frames_up_to(
-  take frame: Frame,
-  edit retimer: Retimer,
-  optional_floor: Floor?,
-  add: fn([u8]) fails io.Error,
-) {
+fn write_frames_up_to(take frame: Frame, edit retimer: Retimer, add: fn([u8]) fails io.Error) {
   // What's written doesn't depend on --keep, so previews.stet can compare a preview with the whole.
   claim before cache.encode_frame(made) {
-    is_written(made, old retimer.previous, old frame, optional_floor)
+    is_written(made, old retimer.previous, old frame, old retimer.floor)
   }
 
   // A frame that falls on an old one is an exact copy of it, floor or no floor.
@@ -184,18 +179,9 @@ fn write_frames_up_to(
   }
 
   // The retimer has taken the frame in, and so has made every one that was due by its time.
-  claim identical(retimer.schedule, old retimer.schedule)
+  claim identical(retimer.schedule, old retimer.schedule) and retimer.floor == old retimer.floor
   claim if succeeds { identical(retimer.previous, some(old frame)) }
 
-  old_time = frame.time
-
   // allow(slow-guard): the check is one binary search, and only for the first frame.
-  retimer.add(frame, made => {
-    written = match optional_floor {
-      some(floor) if made.time != old_time => floor.lift(made)
-      else => made
-    }
-
-    add(cache.encode_frame(written))
-  })
+  retimer.add(frame, made => add(cache.encode_frame(made)))
 }
