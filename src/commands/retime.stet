@@ -33,12 +33,6 @@ pub Retiming is cli.Cli {
   floor as "--floor Y"
 }
 
-// The pace if there's no curve.
-fn Retiming.pace(self) -> Pace {
-  if @fps is some(rate) { return :per_second(rate) }
-  :slowed(@slow else Ratio { numerator: 1, denominator: 1 })
-}
-
 pub fn run(input: Path, output: Path, options: Retiming) {
   // The file that's protected from the save is the recording.
   claim before saving.save_cache(protected, _, _) { last cache_file.open(protected) returned _ }
@@ -80,12 +74,7 @@ pub fn run(input: Path, output: Path, options: Retiming) {
     last cache_file.Recording.times returned recorded and times == recorded
   }
 
-  claim before Schedule.new(_, pace) {
-    match options.curve {
-      none => pace == options.pace()
-      some(file) => last read_curve(file.path()) returned keyed and pace == :along(keyed)
-    }
-  }
+  claim before Schedule.new(_, pace) { was_asked_for(pace, options) }
 
   // Every frame that's encoded comes from a retimer that follows that schedule, and has counted it.
   claim never uses cache.encode_frame except [write_frames_up_to]
@@ -109,10 +98,8 @@ pub fn run(input: Path, output: Path, options: Retiming) {
       and write_frames_up_to.calls.size == recorded.size
   }
 
-  curve_path = options.curve?.path()
-  if curve_path is some(path) { saving.protect_curve(path, output) }
-
-  pace: Pace = if curve_path is some(path) { :along(read_curve(path)) } else { options.pace() }
+  if options.curve is some(file) { saving.protect_curve(file.path(), output) }
+  pace = read_pace(options)
   recording = cache_file.open(input)
   old_times = recording.times()
   var retimer = Retimer(Schedule(old_times, pace), options.floor)
@@ -123,6 +110,25 @@ pub fn run(input: Path, output: Path, options: Retiming) {
 
   summary = "wrote {retimer.frames_made.with_noun("frame", "frames")} from {old_times.size}\n"
   io.with_stdout(add => add(summary))
+}
+
+fn read_pace(options: Retiming) -> Pace {
+  if options.curve is some(file) { return :along(read_curve(file.path())) }
+  if options.fps is some(rate) { return :per_second(rate) }
+  :slowed(options.slow else Ratio { numerator: 1, denominator: 1 })
+}
+
+spec fn was_asked_for(pace: Pace, options: Retiming) -> Bool {
+  match pace {
+    :along(keyed) =>
+      options.curve is some(file) and last read_curve(file.path()) returned read and keyed == read
+    :per_second(rate) => options.fps == rate
+    :slowed(factor) => options.slow == factor
+      or (options.slow is none
+        and options.fps is none
+        and options.curve is none
+        and factor == Ratio { numerator: 1, denominator: 1 })
+  }
 }
 
 fn write_frames(
