@@ -1,5 +1,6 @@
 // Reads a cache file a frame at a time, in order of time, wherever the frames are in the file.
 import io
+import ./births
 import ./cache { Problem, Tag }
 import ./frames { Attribute, Frame, Time }
 import ./watched
@@ -24,7 +25,7 @@ data Block { tag: Tag, offset: Size, size: Size }
 data Entry { time: Time, block: Block }
 
 pub type Recording {
-  pub readonly source: watched.File,
+  source: watched.File,
   pub readonly attributes: List<Attribute>,
   entries: List<Entry>,
 }
@@ -79,6 +80,15 @@ pub fn Recording.each_frame<E>(self, visit: fn(take Frame) fails E) {
   }
 
   @source.check_unchanged()
+}
+
+// Fails if this frame and the one that `checker` saw last give a number two births. If the file has
+// changed, it fails with that instead, since the two frames may be from different takes.
+pub fn Recording.check_births(self, edit checker: births.Checker, frame: Frame) {
+  checker.add(frame) catch two_births {
+    @source.check_unchanged()
+    fail two_births
+  }
 }
 
 fn damage(offset: Size, problem: Problem) -> Damage { Damage { offset, fault: :format(problem) } }

@@ -153,11 +153,7 @@ fn write_frames(
   var checker = births.Checker()
   recording.each_frame(frame => {
     saving.stop_if_interrupted(output)
-    checker.add(frame) catch two_births {
-      recording.source.check_unchanged()  // They may be from two takes.
-      fail two_births
-    }
-
+    recording.check_births(edit checker, frame)
     write_frames_up_to(thinning.thin(frame, options.keep else 1), edit retimer, add)
   })
 }
