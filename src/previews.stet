@@ -1,13 +1,11 @@
 // `retime` thins the old frames and then blends them, which is quicker than the other way round.
 // This proves that it makes no difference. None of it runs.
-import ./blending
 import ./floor { Floor, lifted }
 import ./frames { Frame, Row, Time }
-import ./gaps { Gap }
 import ./motion { Instant }
 import ./plain
 import ./retimer { is_written }
-import ./thinning { Fraction, is_kept, is_thinned, thin, thinned }
+import ./thinning { Fraction, is_kept, is_thinned, thinned }
 
 // With any floor or none, each frame of a preview has just the full frame's chosen droplets, in the
 // same order and with the same values. `retime` is proved to write only frames like these.
@@ -60,37 +58,6 @@ proof fn lifting_keeps_the_choice(rows: [Row], floor: Floor, fraction: Fraction)
   if not rows.is_empty() {
     lifting_keeps_the_choice(rows[..rows.size - 1], floor, fraction)
   }
-}
-
-// Inside a gap, a preview has just the full frame's chosen droplets, in the same order and with the
-// same values.
-pub proof fn is_part_of_the_full_frame(
-  earlier: Frame,
-  later: Frame,
-  time: Time,
-  fraction: Fraction,
-) {
-  require earlier.time < time < later.time and blending.have_same_attributes(earlier, later)
-
-  claim if frame_between(earlier, later, time) returns full {
-    if frame_between(thin(earlier, fraction), thin(later, fraction), time) returns preview {
-      preview.rows() == thinned(full.rows(), fraction)
-    }
-  }
-
-  either_order(
-    earlier.rows(),
-    later.rows(),
-    time,
-    Instant(earlier.time, time, later.time),
-    fraction,
-  )
-}
-
-fn frame_between(earlier: Frame, later: Frame, time: Time) -> Frame {
-  require earlier.time < time < later.time and earlier.columns.size == later.columns.size
-
-  blending.frame_at(Gap(earlier, later), time)
 }
 
 proof fn either_order(

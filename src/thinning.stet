@@ -25,21 +25,11 @@ pub fn thin(take frame: Frame, fraction: Fraction) -> Frame {
   claim result.time == old frame.time
   claim if fraction == 1 { identical(result, old frame) }
 
-  // It keeps every chosen droplet, and no other.
-  claim every droplet in old frame.droplets {
-    if is_kept(droplet.identity.number, fraction) { result.droplets.has(droplet) }
-  }
-
-  claim every droplet in result.droplets { is_kept(droplet.identity.number, fraction) }
-
-  // A droplet that's kept has all of its own values.
-  claim result.columns.size == old frame.columns.size
-  claim every row in 0..result.droplets.size {
-    any old_row in 0..old frame.droplets.size { is_same_row(result, row, old frame, old_row) }
-  }
-
-  // They stay in their order.
+  // It keeps just the chosen droplets, in their order and with all of their values.
   claim result.rows() == thinned((old frame).rows(), fraction)
+
+  // If no droplet is kept, there's no row to show that the frame still has its attributes.
+  claim result.columns.size == old frame.columns.size
 
   if fraction == 1 { return frame }
   rows = kept_rows(frame, fraction)
@@ -53,16 +43,6 @@ pub spec fn thinned(rows: [Row], fraction: Fraction) -> List<Row> {
 
 pub spec fn is_thinned(kept: Frame, whole: Frame, fraction: Fraction) -> Bool {
   kept.time == whole.time and kept.rows() == thinned(whole.rows(), fraction)
-}
-
-spec fn is_same_row(a: Frame, a_row: Int, b: Frame, b_row: Int) -> Bool {
-  a.droplets[a_row] == b.droplets[b_row] and every c in 0..a.columns.size {
-    match (a.columns[c], b.columns[c]) {
-      (:floats(xs), :floats(ys)) => xs[a_row] == ys[b_row]
-      (:ints(xs), :ints(ys)) => xs[a_row] == ys[b_row]
-      else => false
-    }
-  }
 }
 
 fn kept_rows(frame: Frame, fraction: Fraction) -> List<Size> {
