@@ -6,21 +6,15 @@ import itertools
 import os
 import pathlib
 import signal
-import struct
 import subprocess
 import tempfile
 import time
-import zlib
+
+import caches
 
 PROGRAM = os.environ["PROGRAM"]
 SIGNALS = [signal.SIGINT, signal.SIGTERM, signal.SIGHUP]
 LISTING = b"attributes\nframe 0\n1 0 0 0 0 1 0 0\nframe 1\n1 0 1 0 0 1 0 0\n"
-
-
-def block(tag, payload):
-    start = tag + struct.pack("<Q", len(payload)) + payload
-    return start + struct.pack("<I", zlib.crc32(start))
-
 
 subprocess.run([PROGRAM, "pack", "/dev/stdin", "in.splash"], input=LISTING, check=True)
 
@@ -29,10 +23,7 @@ names, times = [b"a%05d" % i for i in range(40_000)], range(200_000)
 with open("wide.txt", "wb") as file:
     file.write(b"attributes" + b"".join(b" %s:int" % name for name in names) + b"\n")
     file.writelines(b"frame %d\n" % at for at in times)
-with open("wide.splash", "wb") as file:
-    file.write(b"SPLASH01" + block(b"ATTR", b"".join(b"\1\6\0\0\0" + name for name in names)))
-    file.writelines(block(b"FRAM", struct.pack("<qQ", at, 0)) for at in times)
-    file.write(block(b"DONE", b""))
+pathlib.Path("wide.splash").write_bytes(caches.cache(names, [caches.frame(at, 0) for at in times]))
 
 # What the program is doing when the signal comes. Each would go on for many seconds.
 JOBS = {

@@ -1,13 +1,14 @@
 #!/usr/bin/env python3
-# Retimes a fountain with the built program, and compares the result with the true parabolas. It
-# reads and writes caches itself, from the format's description. An argument sets how many droplets
-# each frame has.
+# Retimes a fountain with the built program, and compares the result with the true parabolas. An
+# argument sets how many droplets each frame has.
 import os
+import pathlib
 import random
 import struct
 import subprocess
 import sys
-import zlib
+
+import caches
 
 DROPLETS = int(sys.argv[1]) if len(sys.argv) > 1 else 100_000
 FRAMES = 4
@@ -15,13 +16,7 @@ SLOW = 4
 GAP = 40_000_000  # nanoseconds
 LIFE = 1_000_000_007  # Each number is reused as soon as its droplet dies.
 GRAVITY = 9.8
-DROPLET = struct.Struct("<qq6f")
-START = b"SPLASH01"
-
-
-def block(tag, payload):
-    start = tag + struct.pack("<Q", len(payload)) + payload
-    return start + struct.pack("<I", zlib.crc32(start))
+ATTRIBUTES = [b"tag"]
 
 
 def birth_of(number, time):
@@ -38,36 +33,25 @@ def recorded_frame(time):
     numbers = list(range(DROPLETS))
     random.Random(time).shuffle(numbers)
     lives = [(number, birth_of(number, time)) for number in numbers]
-    droplets = b"".join(DROPLET.pack(*life, *state(*life, time)) for life in lives)
+    droplets = b"".join(caches.DROPLET.pack(*life, *state(*life, time)) for life in lives)
     tags = struct.pack(f"<{DROPLETS}q", *(number ^ birth for number, birth in lives))
-    return struct.pack("<qQ", time, DROPLETS) + droplets + tags
+    return caches.frame(time, DROPLETS, droplets + tags)
 
 
 def retime(*options):
     """Returns the payloads of the new frames."""
     subprocess.run([os.environ["PROGRAM"], "retime", "in.splash", "out.splash", *options], check=True)
-    with open("out.splash", "rb") as file:
-        assert file.read(len(START + attributes)) == START + attributes
-        payloads = []
-        while (head := file.read(12)).startswith(b"FRAM"):
-            payloads.append(file.read(struct.unpack("<4xQ", head)[0]))
-            assert file.read(4) == struct.pack("<I", zlib.crc32(head + payloads[-1]))
-        assert head + file.read() == block(b"DONE", b"")
-    return payloads
+    return caches.frames_of(ATTRIBUTES, pathlib.Path("out.splash").read_bytes())
 
 
 def rows(payload):
     count = struct.unpack_from("<8xQ", payload)[0]
-    end = 16 + count * DROPLET.size
-    return list(zip(DROPLET.iter_unpack(payload[16:end]), struct.unpack(f"<{count}q", payload[end:])))
+    end = 16 + count * caches.DROPLET.size
+    return list(zip(caches.DROPLET.iter_unpack(payload[16:end]), struct.unpack(f"<{count}q", payload[end:])))
 
 
-attributes = block(b"ATTR", b"\x01" + struct.pack("<I", 3) + b"tag")
 recorded = [recorded_frame(index * GAP) for index in range(FRAMES)]
-with open("in.splash", "wb") as file:
-    file.write(START + attributes)
-    file.writelines(block(b"FRAM", payload) for payload in reversed(recorded))
-    file.write(block(b"DONE", b""))
+pathlib.Path("in.splash").write_bytes(caches.cache(ATTRIBUTES, reversed(recorded)))
 
 slowed = retime("--slow", str(SLOW))
 assert len(slowed) == (FRAMES - 1) * SLOW + 1

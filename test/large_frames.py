@@ -6,33 +6,24 @@ import pathlib
 import struct
 import subprocess
 import sys
-import zlib
+
+import caches
 
 DROPLETS = int(sys.argv[1]) if len(sys.argv) > 1 else 1_000_000
 SECOND = 1_000_000_000
-DROPLET = struct.Struct("<qq6f")
-
-
-def block(tag, payload):
-    start = tag + struct.pack("<Q", len(payload)) + payload
-    return start + struct.pack("<I", zlib.crc32(start))
-
+ATTRIBUTES = [b"tag"]
 
 # The droplets are at rest, so a frame's lines and rows depend only on how many it has.
 lines = {count: b"".join(b"%d 0 %d 1 2 0 0 0 %d\n" % (n, n, -n) for n in range(count))
          for count in [1, DROPLETS]}
-rows = {count: b"".join(DROPLET.pack(n, 0, n, 1, 2, 0, 0, 0) for n in range(count))
+rows = {count: b"".join(caches.DROPLET.pack(n, 0, n, 1, 2, 0, 0, 0) for n in range(count))
         + struct.pack(f"<{count}q", *range(0, -count, -1)) for count in lines}
-
-
-def cache(frames):
-    blocks = [block(b"FRAM", struct.pack("<qQ", at * SECOND, count) + rows[count]) for at, count in frames]
-    return b"".join([b"SPLASH01", block(b"ATTR", b"\1\3\0\0\0tag"), *blocks, block(b"DONE", b"")])
 
 
 def check(expected_frames, command, source, output, *options):
     subprocess.run([os.environ["PROGRAM"], command, source, output, *options], check=True)
-    is_exact = pathlib.Path(output).read_bytes() == cache(expected_frames)
+    frames = [caches.frame(at * SECOND, count, rows[count]) for at, count in expected_frames]
+    is_exact = pathlib.Path(output).read_bytes() == caches.cache(ATTRIBUTES, frames)
     assert is_exact, f"{command} {options} should write these times and counts: {expected_frames}"
 
 
