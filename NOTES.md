@@ -24,20 +24,15 @@
 13. A `dump` that reports damage never prints a listing that `pack` accepts.
 
 ## Other rules
-- Droplets may come in any order within a frame, and frames may come in any order within a file.
-- Slow motion doesn't stretch the stored times or shrink the velocities. Times, births and velocities
-  stay in the simulation's own seconds, and the splash looks slower because it has more frames.
 - A droplet lasts until the first recorded frame that lacks it, or until the birth of another that
   has its number in that frame.
-- Of several numbers with two births, `retime` reports the lowest in the earliest gap. Only neighbors
-  are compared, so a result that skips a frame may have two births though its recording didn't.
+- Of several numbers with two births, `retime` reports the lowest in the earliest gap.
 - A droplet that one frame misses, though the frames on both sides have it, is absent from that frame
   alone. It blinks there as it did in the recording.
 - The last old frame is left out if no new time falls on it or snaps to it, and with `--fps` or
   `--curve` so is the first. With `--slow` or `--fps`, a recording gives no frames if no new time is
   inside it or snaps to it.
-- New times are rounded to the nearest nanosecond, and to the later one in a tie, before any snap. A
-  pace that would put frames closer than that is refused.
+- New times are rounded to the nearest nanosecond, and to the later one in a tie, before any snap.
 - A frame on an old one keeps the old order of droplets. One in a gap has the earlier frame's order,
   and then the droplets with new numbers.
 - A droplet that a frame lacks, though it was already born, appears right after that frame if the
@@ -49,27 +44,18 @@
 - A floor lifts a height of -Infinity too. A lifted droplet whose vertical velocity is -0 or NaN isn't
   moving down, so it keeps that. A height of -0 is exactly on a floor at 0.
 - Thinning a preview again by the same fraction, or a larger one, removes nothing more.
-- A cache or a listing is refused if two frames have one time, two droplets of a frame have one
-  number, or a frame shows a droplet before its birth.
-- Times have to be within 4e9 seconds of 0, and a listing's times are never rounded.
-- A key's time has to be within 4e9 seconds of 0 too, once it's rounded. The limit of 10 microseconds
-  per frame, and the microsecond outside the recording, apply to the keys' rounded times, before any
-  ease or snap. So a step that `plan` prints may be as short as 8 microseconds.
+- A curve's limits apply to its keys' rounded times, before any ease or snap. So a step that `plan`
+  prints may be as short as 8 microseconds.
 - A curve's numbers aren't stored in the cache. Its first frame is the first key's.
 - An output that's the curve's own file is refused before the curve or the cache is read.
-- `retime --curve` reads and checks every old frame, even one that the curve doesn't reach.
+- `retime` refuses a damaged frame even if no new frame needs it.
 - A last line without a newline is reported in place of any other mistake in that line, even if it's a
   comment, or has only spaces or a byte-order mark. A mistake that was found before it is reported
   instead.
 - A change to a listing or a curve is reported in place of any mistake that was found in its lines.
-- A cache has to be a regular file, since its frames are read out of order. A listing or a curve may
-  be a pipe.
 - An output that isn't a cache is refused before any droplets are read, but after the curve and the
   cache's list of frames, so a mistake in those is reported instead.
-- A run that gets no chance to clean up leaves a hidden file, `.OUTPUT.….saving~`, which the next save
-  of that output removes. That's after `kill -9`, a crash, a power cut, a second Ctrl-C, or 5 s
-  without reacting to the first.
 - `retime` prints its summary after it has saved. If that can't be written, it exits with 3 and the
   new cache stays.
-- `dump` prints as it reads, so it may print some frames before it reports a damaged one. Its
-  message comes before `# incomplete`, so that stays last even if both streams go to one place.
+- A failed `dump` prints its message before `# incomplete`, so that stays last even if both streams go
+  to one place.
