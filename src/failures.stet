@@ -18,7 +18,8 @@ const file_failure: u8 = 3
 pub fn exit_code_of(
   input: cli.File,
   curve: cli.File?,
-  work: fn() fails Mistake | NoKeys | Damage | TwoBirths | OutputIsInput | OutputIsCurve | OutputIsNotCache | TooFine | io.Error,
+  work: fn() fails Mistake | NoKeys | Damage | TwoBirths  // These are faults in an input.
+    | OutputIsInput | OutputIsCurve | OutputIsNotCache | TooFine | io.Error,
 ) -> u8 {
   // A command reads lines from a curve or from a listing, and never from both.
   text_name = if curve is some(file) { file.text() } else { input.text() }

@@ -24,7 +24,7 @@ pub fn Retimer.new(take schedule: Schedule, floor: Floor?) -> Retimer {
 }
 
 // Whether a new frame has the right contents for its time, given the last two old ones.
-pub spec fn is_retimed(made: Frame, previous: Frame?, later: Frame) -> Bool {
+spec fn is_retimed(made: Frame, previous: Frame?, later: Frame) -> Bool {
   if made.time == later.time { return identical(made, later) }
   previous is some(earlier)
     and earlier.time < made.time < later.time

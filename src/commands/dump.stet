@@ -5,7 +5,8 @@ import ../cache_file
 import ../failures
 import ../listing
 
-// Unlike the other commands, this reports its own failure, since it has more to print afterward.
+// Unlike the other commands, this reports its own failure, since it has a mark to print afterward.
+// The claim that it does is on `main`, so that no other code can begin a listing without one.
 pub fn run(input: cli.File) -> u8 {
   var has_begun_listing = false
   exit_code = failures.exit_code_of(input, none, () => {
